@@ -1,0 +1,53 @@
+// A booklet's shuffle of the questions and choices, and how to undo it.
+
+import ./marks { Choice, Mark }
+
+// One question as a booklet prints it. `question` is its position in the master order, and
+// `choices` has the master choices that are printed as A, B, C and so on.
+pub data Row { question: Size, choices: List<Choice> }
+
+// Translates a mark in this row to the master lettering.
+pub fn Row.to_master(self, mark: Mark) -> Mark {
+  if mark is :chose(printed) { :chose(@choices[printed]) } else { mark }
+}
+
+// `row_of` has the row in which each master question is printed.
+pub type Booklet { pub readonly code: Text, pub readonly rows: List<Row>, row_of: List<Size> }
+  // Every question is printed exactly once.
+  claim @row_of.size == @rows.size
+  claim every question, row in @row_of { row < @rows.size and @rows[row].question == question }
+  claim every at, row in @rows { row.question < @rows.size and @row_of[row.question] == at }
+
+// Returns none unless the rows have each question exactly once.
+pub fn Booklet.of(code: Str, take rows: List<Row>) -> Booklet? {
+  var row_of = List<Size>()
+  for question in 0..rows.size {
+    row_of.push(try rows.find_where(row => row.question == question))
+  }
+
+  for at, row in rows {
+    if row_of.get(row.question) != at { return none }
+  }
+
+  Booklet { code, rows, row_of }
+}
+
+// True if `answer` is what a pupil meant by putting `mark` in this row.
+pub spec fn means(row: Row, mark: Mark, answer: Mark) -> Bool {
+  match mark {
+    :chose(printed) => answer is :chose(choice) and row.choices.get(printed) == choice
+    :blank => answer is :blank
+    :double => answer is :double
+  }
+}
+
+// Turns a sheet's marks into answers, which are in the master order and lettering.
+pub fn Booklet.to_master(self, marks: [Mark]) -> List<Mark> {
+  require marks.size == @rows.size
+  claim result.size == marks.size
+  claim every at, row in @rows { means(row, marks[at], result[row.question]) }
+
+  var answers = List<Mark>()
+  for row in @row_of { answers.push(@rows[row].to_master(marks[row])) }
+  answers
+}

@@ -1,0 +1,47 @@
+// What a pupil put in one row of an answer sheet, and the characters that stand for it.
+
+pub const max_choices = 26  // Choices are named by the letters A to Z.
+
+// A choice's position among its question's choices, so 0 is A.
+pub type Choice = Int where 0 <= it < max_choices
+pub type ChoiceCount = Int where 2 <= it <= max_choices
+
+pub type Mark = chose(Choice) | blank | double
+
+pub fn letter(choice: Choice) -> Char { Char(u8('A' + choice)) }
+
+// Reads a letter in either case. Returns none if it isn't one of the first `choice_count` letters.
+pub fn parse_choice(symbol: Char, choice_count: ChoiceCount) -> Choice? {
+  position = Int(symbol.lower_ascii()) - 'a'
+  if 0 <= position < choice_count { position } else { none }
+}
+
+pub fn parse_mark(symbol: Char, choice_count: ChoiceCount) -> Mark? {
+  claim (result is some(:blank)) == (symbol == '.' or symbol == '-')
+  claim (result is some(:double)) == (symbol == '*')
+  claim if result is some(:chose(choice)) {
+    choice < choice_count and letter(choice).lower_ascii() == symbol.lower_ascii()
+  }
+
+  match symbol {
+    '.' | '-' => :blank
+    '*' => :double
+    else => :chose(try parse_choice(symbol, choice_count))
+  }
+}
+
+pub fn Mark.symbol(self) -> Char {
+  claim parse_mark(result, max_choices) == self
+
+  match self {
+    :chose(choice) => letter(choice)
+    :blank => '.'
+    :double => '*'
+  }
+}
+
+pub fn marks_text(marks: [Mark]) -> Text {
+  var text = ""
+  for mark in marks { text.push_char(mark.symbol()) }
+  text
+}

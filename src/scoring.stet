@@ -1,0 +1,112 @@
+// What a pupil's answers are worth.
+
+import ./booklets { Booklet }
+import ./marks { Choice, Mark }
+
+pub type Points = Int where it >= 1
+pub type Question = scored(accepted: List<Choice>, points: Points) | withdrawn
+
+// `answer` is in the master lettering.
+pub fn Question.accepts(self, answer: Mark) -> Bool {
+  self is :scored(accepted, _) and answer is :chose(choice) and accepted.has(choice)
+}
+
+pub fn Question.worth(self) -> Int {
+  match self {
+    :scored(_, points) => points
+    :withdrawn => 0
+  }
+}
+
+pub spec fn earned(question: Question, answer: Mark) -> Int {
+  match (question, answer) {
+    (:scored(accepted, points), :chose(choice)) if accepted.has(choice) => points
+    else => 0
+  }
+}
+
+pub spec fn total_earned(questions: [Question], answers: [Mark]) -> Int {
+  range_list(0, min(questions.size, answers.size)).sum(at => earned(questions[at], answers[at]))
+}
+
+// `answers` is in the master order.
+pub fn score(questions: [Question], answers: [Mark]) -> Int {
+  require answers.size == questions.size
+  claim result == total_earned(questions, answers)
+
+  // Nobody owes points, and nobody gets more than the contest offers.
+  claim 0 <= result <= questions.sum(question => question.worth())
+
+  var total = 0
+  for at, question in questions {
+    if question.accepts(answers[at]) { total += question.worth() }
+  }
+
+  total
+}
+
+pub fn count_right(questions: [Question], answers: [Mark]) -> Int {
+  require answers.size == questions.size
+
+  var count = 0
+  for at, question in questions {
+    if question.accepts(answers[at]) { count += 1 }
+  }
+
+  count
+}
+
+// Two pupils who made the same choices get the same score, whichever booklets they had. They may
+// even differ on the withdrawn questions.
+pub proof fn same_choices_earn_the_same(
+  questions: [Question],
+  choices: [Mark],
+  a: Booklet,
+  marks_a: [Mark],
+  b: Booklet,
+  marks_b: [Mark],
+) {
+  require shows_choices(a, marks_a, questions, choices)
+  require shows_choices(b, marks_b, questions, choices)
+
+  claim if score(questions, a.to_master(marks_a)) returns score_a {
+    if score(questions, b.to_master(marks_b)) returns score_b { score_a == score_b }
+  }
+
+  earns_what_was_chosen(questions, choices, a, marks_a)
+  earns_what_was_chosen(questions, choices, b, marks_b)
+}
+
+proof fn earns_what_was_chosen(
+  questions: [Question],
+  choices: [Mark],
+  booklet: Booklet,
+  marks: [Mark],
+) {
+  require shows_choices(booklet, marks, questions, choices)
+
+  claim if booklet.to_master(marks) returns answers {
+    total_earned(questions, answers) == total_earned(questions, choices)
+  }
+
+  if booklet.to_master(marks) returns answers {
+    prove every at in 0..questions.size {
+      earned(questions[at], answers[at]) == earned(questions[at], choices[at])
+    } by {
+      prove booklet.rows[booklet.row_of[at]].question == at
+    }
+  }
+}
+
+// True if the marks are how a pupil with this booklet would enter these master choices.
+pub spec fn shows_choices(
+  booklet: Booklet,
+  marks: [Mark],
+  questions: [Question],
+  choices: [Mark],
+) -> Bool {
+  marks.size == booklet.rows.size == questions.size == choices.size
+    and every at, row in booklet.rows {
+      questions[row.question] is :withdrawn or booklets.means(row, marks[at], choices[row.question])
+    }
+}

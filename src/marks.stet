@@ -10,6 +10,8 @@ pub type Mark = chose(Choice) | blank | double
 
 pub fn letter(choice: Choice) -> Char { Char(u8('A' + choice)) }
 
+pub fn letter_range(choice_count: ChoiceCount) -> Text { "A to {letter(choice_count - 1)}" }
+
 // Reads a letter in either case. Returns none if it isn't one of the first `choice_count` letters.
 pub fn parse_choice(symbol: Char, choice_count: ChoiceCount) -> Choice? {
   position = Int(symbol.lower_ascii()) - 'a'

@@ -1,0 +1,161 @@
+// The contest file, which has the answer key and each booklet's shuffle. README.md has its format.
+
+import ./booklets { Booklet, Row }
+import ./marks { Choice, ChoiceCount }
+import ./scoring { Points, Question }
+
+pub type Contest {
+  pub readonly choice_count: ChoiceCount,
+  pub readonly questions: List<Question>,
+  pub readonly booklets: List<Booklet>,
+}
+  claim every booklet in @booklets { booklet.rows.size == @questions.size }
+
+pub fn Contest.find_booklet(self, code: Str) -> Size? {
+  @booklets.find_where(booklet => booklet.code.equals_no_case_ascii(code))
+}
+
+pub fn Contest.top_score(self) -> Int { @questions.sum(question => question.worth()) }
+
+// `line` is none if the file ends too soon.
+pub data Mistake { line: Int?, message: Text }
+
+// A line that isn't empty, without its comment.
+type Line { number: Int, words: List<Text> }
+
+fn Line.mistake(self, take message: Text) -> Mistake { Mistake { line: @number, message } }
+
+pub fn parse(text: Str) -> Contest {
+  var lines = split_lines(text)
+  choice_count = parse_choice_count(next_line(edit lines, "choices"))
+  questions = parse_questions(edit lines, choice_count)
+
+  var contest = Contest { choice_count, questions, booklets: [] }
+  loop {
+    contest.add_booklet(edit lines)
+    if lines.is_empty() { return contest }
+  }
+}
+
+fn split_lines(text: Str) -> Deque<Line> {
+  var lines = Deque<Line>()
+  for at, line in text.lines() {
+    (content, _) = line.cut('#')
+    words: List<Text> = content.words().map(word => copy word)
+    if not words.is_empty() { lines.push_back(Line { number: at + 1, words }) }
+  }
+
+  lines
+}
+
+fn is_next(lines: Deque<Line>, keyword: Str) -> Bool {
+  lines.first() is some(line) and line.words.first() == keyword
+}
+
+fn next_line(edit lines: Deque<Line>, keyword: Str) -> Line {
+  line = lines.pop_front()
+    else fail Mistake { line: none, message: "the file ends before any '{keyword}' line" }
+  if line.words.first() != keyword { fail line.mistake("expected a '{keyword}' line here") }
+  line
+}
+
+fn parse_choice_count(line: Line) -> ChoiceCount {
+  if line.words is [_, digits] and digits.to_int() is some(number) {
+    if ChoiceCount.of(number) is some(count) { return count }
+  }
+
+  fail line.mistake("expected 'choices' and a number from 2 to {marks.max_choices}")
+}
+
+fn parse_questions(edit lines: Deque<Line>, choice_count: ChoiceCount) -> List<Question> {
+  var questions = List<Question>(), top_score = 0
+  loop {
+    line = next_line(edit lines, "question")
+    question = parse_question(line, questions.size + 1, choice_count)
+
+    // No score is above the top score, so this is the only sum of points that could overflow.
+    top_score = top_score.checked_add(question.worth())
+      else fail line.mistake("the points add up to more than can be counted")
+    questions.push(question)
+    if not is_next(lines, "question") { return questions }
+  }
+}
+
+fn parse_question(line: Line, number: Int, choice_count: ChoiceCount) -> Question {
+  if not (3 <= line.words.size <= 4) or line.words[1].to_int() != number {
+    fail line.mistake("expected 'question {number} ANSWERS' or 'question {number} ANSWERS POINTS'")
+  }
+
+  points = if line.words.get(3) is some(digits) {
+    parse_points(digits) else fail line.mistake("the points must be a whole number, 1 or more")
+  } else {
+    1
+  }
+
+  if line.words[2] == "withdrawn" { return :withdrawn }
+
+  accepted = parse_choices(line.words[2], choice_count) else fail line.mistake(
+    "the answers must be 'withdrawn', or different letters from {marks.letter_range(choice_count)}"
+  )
+  :scored(accepted, points)
+}
+
+fn parse_points(digits: Str) -> Points? { Points.of(try digits.to_int()) }
+
+// Returns none if a letter isn't a choice or is repeated.
+fn parse_choices(letters: Str, choice_count: ChoiceCount) -> List<Choice>? {
+  var choices = List<Choice>()
+  for letter in letters.chars {
+    choice = try marks.parse_choice(letter, choice_count)
+    if choices.has(choice) { return none }
+    choices.push(choice)
+  }
+
+  choices
+}
+
+fn Contest.add_booklet(edit self, edit lines: Deque<Line>) {
+  heading = next_line(edit lines, "booklet")
+  [_, code] = heading.words else fail heading.mistake("expected 'booklet CODE'")
+  if @find_booklet(code) is not none { fail heading.mistake("there's already a booklet {code}") }
+
+  var rows = List<Row>()
+  while not lines.is_empty() and not is_next(lines, "booklet") {
+    rows.push(@parse_row(next_line(edit lines, "row"), rows))
+  }
+
+  if rows.size != @questions.size {
+    needed = @questions.size.with_noun("row", "rows")
+    fail heading.mistake("booklet {code} needs {needed}, but has {rows.size}")
+  }
+
+  @booklets.push(Booklet.of(code, rows) else panic("parse_row refuses a repeated question"))
+}
+
+fn Contest.parse_row(self, line: Line, earlier: [Row]) -> Row {
+  number = earlier.size + 1
+  if line.words.size != 4 or line.words[1].to_int() != number {
+    fail line.mistake("expected 'row {number} QUESTION CHOICES'")
+  }
+
+  question = @parse_question_number(line.words[2])
+    else fail line.mistake("the question must be a number from 1 to {@questions.size}")
+  if earlier.find_where(row => row.question == question) is some(at) {
+    fail line.mistake("question {question + 1} is already in row {at + 1}")
+  }
+
+  if parse_choices(line.words[3], @choice_count) is some(choices)
+      and choices.size == @choice_count {
+    return Row { question, choices }
+  }
+
+  fail line.mistake(
+    "the choices must have each letter from {marks.letter_range(@choice_count)} once"
+  )
+}
+
+// Returns the question's position in the master order.
+fn Contest.parse_question_number(self, digits: Str) -> Size? {
+  number = try digits.to_int()
+  if 1 <= number <= @questions.size { number - 1 } else { none }
+}

@@ -1,0 +1,105 @@
+// The sheets file, which has a line such as `104 Red BD.A*C` for each answer sheet.
+
+import ./contests { Contest }
+import ./marks { ChoiceCount, Mark }
+
+// `booklet` is a position in the contest's booklets, and `marks` has one mark for each of its rows.
+pub data Sheet { line: Int, pupil: Text, booklet: Size, marks: List<Mark> }
+
+// A line that can't be scored.
+pub data Rejected { line: Int, text: Text, problem: Problem }
+
+pub type Problem =
+  | not_three_fields
+  | bad_pupil_number
+  | unknown_booklet
+  | wrong_length(Size)
+  | bad_mark(row: Int, symbol: Char)
+
+pub data Batch { sheets: List<Sheet>, rejected: List<Rejected> }
+
+pub fn parse_lines(contest: Contest, lines: [Str]) -> Batch {
+  // No sheet vanishes, and none is counted twice.
+  claim every at, text in lines {
+    times_listed(result, at + 1) == if text.is_blank() { 0 } else { 1 }
+  }
+
+  var batch = Batch { sheets: [], rejected: [] }
+  for at, text in lines {
+    invariant every done in 0..at {
+      times_listed(batch, done + 1) == if lines[done].is_blank() { 0 } else { 1 }
+    }
+
+    invariant every later: Int {
+      if later > at { times_listed(batch, later) == 0 }
+    }
+
+    if text.is_blank() { continue }
+    line = at + 1
+    sheet = parse_sheet(contest, line, text) catch problem {
+      batch.rejected.push(Rejected { line, text: text.trim(), problem })
+      continue
+    }
+
+    batch.sheets.push(sheet)
+  }
+
+  batch
+}
+
+pub spec fn times_listed(batch: Batch, line: Int) -> Int {
+  batch.sheets.count(sheet => sheet.line == line) + batch.rejected.count(each => each.line == line)
+}
+
+fn parse_sheet(contest: Contest, line: Int, text: Str) -> Sheet {
+  claim if succeeds {
+    result.line == line and result.marks.size == contest.questions.size
+  }
+
+  [pupil, code, answers] = text.words().list() else fail Problem.not_three_fields
+  if not pupil.bytes.all(byte => byte.is_digit()) { fail Problem.bad_pupil_number }
+  booklet = contest.find_booklet(code) else fail Problem.unknown_booklet
+
+  // A line is never padded or cut to fit, since nothing says which of its marks went astray.
+  symbols = answers.char_list()
+  if symbols.size != contest.questions.size { fail Problem.wrong_length(symbols.size) }
+
+  Sheet { line, pupil, booklet, marks: parse_marks(symbols, contest.choice_count) }
+}
+
+fn parse_marks(symbols: [Char], choice_count: ChoiceCount) -> List<Mark> {
+  claim succeeds == symbols.all(symbol => marks.parse_mark(symbol, choice_count) is not none)
+  claim if succeeds {
+    result.size == symbols.size
+      and every at, mark in result { marks.parse_mark(symbols[at], choice_count) == mark }
+  }
+
+  var parsed = List<Mark>()
+  for at, symbol in symbols {
+    parsed.push(marks.parse_mark(symbol, choice_count) else fail Problem.bad_mark(at + 1, symbol))
+  }
+
+  parsed
+}
+
+pub fn Problem.message(self, contest: Contest) -> Text {
+  match self {
+    :not_three_fields =>
+      "expected a pupil number, a booklet code and the answers, with . for a blank"
+    :bad_pupil_number => "the pupil number must be all digits"
+    :unknown_booklet =>
+      "the booklet must be one of {contest.booklets.map(booklet => booklet.code).join(", ")}"
+    :wrong_length(size) =>
+      "expected {contest.questions.size.with_noun("answer", "answers")}, but found {size}"
+    :bad_mark(row, symbol) => {
+      letters = marks.letter_range(contest.choice_count)
+      "row {row} has '{symbol}', but must have {letters}, . for a blank or * for a double mark"
+    }
+  }
+}
+
+// Sorts pupil numbers by value, however long they are. 007 and 7 have the same key.
+pub fn Sheet.pupil_key(self) -> (Int, Text) {
+  digits = @pupil[@pupil.skip(0, "0")..]
+  (digits.size, digits)
+}

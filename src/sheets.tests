@@ -1,0 +1,43 @@
+import ./fixtures { small_contest }
+
+test "reads a sheet, whatever its spacing and case" {
+  batch = parse_lines(small_contest(), ["", each("007 Blue .b*D", " 007\tBLUE   -B*d ")])
+  expect batch.rejected == []
+  expect batch.sheets
+    == [Sheet { line: 2, pupil: "007", booklet: 1, marks: [:blank, :chose(1), :double, :chose(3)] }]
+}
+
+fn reason_for(line: Str) -> Text {
+  contest = small_contest()
+  [rejected] = parse_lines(contest, [line]).rejected else return "accepted"
+  rejected.problem.message(contest)
+}
+
+test "says why a line can't be scored" {
+  expect reason_for(each("1 ABCD", "1 Red", "1 Red ABCD Ann"))
+    == "expected a pupil number, a booklet code and the answers, with . for a blank"
+  expect reason_for(each("Ann Red ABCD", "-1 Red ABCD", "#1 Red ABCD"))
+    == "the pupil number must be all digits"
+  expect reason_for("1 Green ABCD") == "the booklet must be one of Red, Blue"
+  expect reason_for("1 Red ABC") == "expected 4 answers, but found 3"
+  expect reason_for("1 Red ABCDA") == "expected 4 answers, but found 5"
+  expect reason_for("1 Red ABED")
+    == "row 3 has 'E', but must have A to D, . for a blank or * for a double mark"
+  expect reason_for("1 Red AéCD")
+    == "row 2 has 'é', but must have A to D, . for a blank or * for a double mark"
+}
+
+test "a blank that's typed as a space never moves the other answers" {
+  expect reason_for(each("1 Red  BCD", "1 Red A CD", "1 Red ABC ")) != "accepted"
+}
+
+test "a bad line doesn't stop the others" (junk: Text) {
+  batch = parse_lines(small_contest(), ["1 Red ABCD", "x{junk}", "2 Blue ...."])
+  expect batch.sheets.map(sheet => sheet.line) == [1, 3]
+  expect batch.rejected.map(rejected => rejected.line) == [2]
+}
+
+fn key_of(pupil: Str) -> (Int, Text) { Sheet { line: 1, pupil, booklet: 0, marks: [] }.pupil_key() }
+
+expect key_of("007") == key_of("7")
+expect key_of("000") < key_of("9") < key_of("10") < key_of("99999999999999999999999")

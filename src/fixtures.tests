@@ -1,6 +1,6 @@
 import ./contests { Contest }
 
-// Red is in the master order. All right is BCAD in Red, and AB.C in Blue, whose row 3 is withdrawn.
+// Red is in the master order. Full marks are BA.D or BC.D in Red, and AB.C or AB.D in Blue.
 pub const small_contest_text: Str = """
   choices 4
   question 1 B 3

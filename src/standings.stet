@@ -1,0 +1,80 @@
+// Scores the sheets and puts them in order.
+
+import ./booklets
+import ./contests { Contest }
+import ./marks { Mark }
+import ./scoring
+import ./sheets { Sheet }
+
+// `answers` is in the master order and lettering.
+pub type Scored {
+  pub readonly sheet: Sheet,
+  pub readonly answers: List<Mark>,
+  pub readonly score: Int,
+}
+
+pub type Standing { pub readonly place: Int, pub readonly scored: Scored }
+
+// True if the score is what the marks earn as they stand, in the booklet that the sheet names.
+pub spec fn is_scored_as_marked(contest: Contest, scored: Scored) -> Bool {
+  contest.booklets.get(scored.sheet.booklet) is some(booklet)
+    and scored.sheet.marks.size == scored.answers.size == booklet.rows.size
+    and scored.score == scoring.total_earned(contest.questions, scored.answers)
+    and every at, row in booklet.rows {
+      booklets.means(row, scored.sheet.marks[at], scored.answers[row.question])
+    }
+}
+
+fn score_sheet(contest: Contest, sheet: Sheet) -> Scored {
+  claim result.sheet == sheet and is_scored_as_marked(contest, result)
+
+  answers = contest.booklets[sheet.booklet].to_master(sheet.marks)
+  Scored { sheet, answers, score: scoring.score(contest.questions, answers) }
+}
+
+// Lists the best score first, and equal scores by pupil number.
+pub fn rank(contest: Contest, sheets: [Sheet]) -> List<Standing> {
+  claim is_permutation(result.map(standing => standing.scored.sheet), sheets)
+  claim every standing in result { is_scored_as_marked(contest, standing.scored) }
+  claim are_places_fair(result)
+
+  scored = sheets.map(sheet => score_sheet(contest, sheet))
+  spec unsorted = scored
+  ranked = scored.sorted_by(each => (-each.score, each.sheet.pupil_key()))
+  standings = assign_places(ranked)
+
+  proof permutation_map(ranked, unsorted, each => each.sheet)
+  prove unsorted.map(each => each.sheet) == sheets
+  prove standings.map(standing => standing.scored.sheet) == ranked.map(each => each.sheet)
+  standings
+}
+
+// True if a higher score always has a better place, and equal scores share one.
+pub spec fn are_places_fair(standings: [Standing]) -> Bool {
+  every a in standings {
+    every b in standings { (a.scored.score > b.scored.score) == (a.place < b.place) }
+  }
+}
+
+// A tie shares a place and uses up the next ones, as in 1, 2, 2, 4.
+fn assign_places(ranked: [Scored]) -> List<Standing> {
+  proved require every later in 0..ranked.size {
+    every earlier in 0..later { ranked[earlier].score >= ranked[later].score }
+  }
+
+  claim result.map(standing => standing.scored) == ranked
+  claim are_places_fair(result)
+
+  var standings = List<Standing>()
+  for at, scored in ranked {
+    place = if standings.last() is some(above) and above.scored.score == scored.score {
+      above.place
+    } else {
+      at + 1
+    }
+
+    standings.push(Standing { place, scored })
+  }
+
+  standings
+}

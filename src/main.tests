@@ -1,0 +1,81 @@
+// These tests run the real main on a simulated machine.
+import server/scenarios { CommandResult, run_command, write_file }
+import ./fixtures { small_contest_text }
+
+fn with_tool(scene: fn()) {
+  files: [(Str, [u8])] = [("contest", small_contest_text)]
+  scenarios.run(main, autostart: false, files: files, scene)
+}
+
+const three_sheets: Str = "12 Red BA.D\n7 Blue AB*D\n\n030 blue .*AA\n"
+
+const three_sheets_report: Str = """
+  3 sheets scored, 0 not scored. 4 questions, 1 withdrawn. Full marks: 12.
+
+  RESULTS
+  Place  Pupil  Booklet  Score  Right  Blank  Double  In master order
+      1      7  Blue        12      3      0       1  BC*D
+      1     12  Red         12      3      1       0  BA.D
+      3    030  Blue         0      0      1       1  *BB.
+
+  """
+
+test "prints the report for a file or for standard input" with scenarios {
+  with_tool(() => {
+    write_file("sheets", three_sheets)
+    write_file("windows", "\u{feff}" + three_sheets.replace("\n", "\r\n"))
+    expected = CommandResult { stdout: three_sheets_report }
+    expect run_command("contest sheets") == expected
+    expect run_command("contest windows") == expected
+    expect run_command("contest", input: three_sheets) == expected
+    expect run_command("contest -", input: three_sheets) == expected
+  })
+}
+
+test "with no sheets, there's only a summary" with scenarios {
+  with_tool(() => {
+    expect run_command("contest") == CommandResult {
+      stdout: "0 sheets scored, 0 not scored. 4 questions, 1 withdrawn. Full marks: 12.\n",
+    }
+  })
+}
+
+test "lists the lines that it can't score, and scores the rest" with scenarios {
+  with_tool(() => {
+    bad_byte: [u8] = [0xff]
+    input = concat(["1 Red BAD\n2 Red BAAD\n3 Red BA", bad_byte, "D\n4 \u{1b}[2J BAAD\n"])
+    result = run_command("contest", input: input)
+    expect result.exit_code == 1
+    expect result.stderr == "scorer: lines that couldn't be scored: 3\n"
+    expect result.stdout.starts_with("""
+      1 sheet scored, 3 not scored. 4 questions, 1 withdrawn. Full marks: 12.
+
+      NOT SCORED
+      Line 1: 1 Red BAD
+        expected 4 answers, but found 3
+      Line 3: 3 Red BA\u{fffd}D
+        row 3 has '\u{fffd}', but must have A to D, . for a blank or * for a double mark
+      Line 4: 4 \u{fffd}[2J BAAD
+        the booklet must be one of Red, Blue
+
+      """)
+    expect result.stdout.contains("    1      2  Red         12")
+  })
+}
+
+fn refusal(message: Str) -> CommandResult {
+  CommandResult { exit_code: 2, stderr: "scorer: {message}\n" }
+}
+
+test "scores nothing if it can't use a file" with scenarios {
+  with_tool(() => {
+    write_file("bad", "choices 4\nquestion 1 E\n")
+    write_file("short", "choices 4\nquestion 1 A\n")
+    expect run_command("bad")
+      == refusal("bad: line 2: the answers must be 'withdrawn', or different letters from A to D")
+    expect run_command("short") == refusal("short: the file ends before any 'booklet' line")
+    expect run_command("none") == refusal("none: no such file or folder")
+    expect run_command("contest none") == refusal("\"none\": no such file or folder")
+    expect run_command("").exit_code == 2
+  })
+}

@@ -1,0 +1,59 @@
+// The text that the command prints.
+
+import printf
+import unicode
+import ./contests { Contest }
+import ./marks
+import ./scoring
+import ./sheets { Batch, Rejected }
+import ./standings { Standing }
+
+pub fn render(contest: Contest, batch: Batch) -> Text {
+  ranked = standings.rank(contest, batch.sheets)
+
+  var sections: List<Text> = [summary(contest, batch)]
+  if not batch.rejected.is_empty() { sections.push(not_scored(contest, batch.rejected)) }
+  if not ranked.is_empty() { sections.push(results(contest, ranked)) }
+  sections.join("\n")
+}
+
+fn summary(contest: Contest, batch: Batch) -> Text {
+  withdrawn = contest.questions.count(question => question is :withdrawn)
+  questions = contest.questions.size.with_noun("question", "questions")
+  "{batch.sheets.size.with_noun("sheet", "sheets")} scored, {batch.rejected.size} not scored. "
+    + "{questions}, {withdrawn} withdrawn. Full marks: {contest.top_score()}.\n"
+}
+
+fn not_scored(contest: Contest, rejected: [Rejected]) -> Text {
+  var text = "NOT SCORED\n"
+  for each in rejected {
+    text.add(safe_line("Line {each.line}: {each.text.replace("\t", " ")}"))
+    text.add(safe_line("  {each.problem.message(contest)}"))
+  }
+
+  text
+}
+
+// The input may hold characters that a terminal would act on.
+fn safe_line(line: Str) -> Text { printf.replace_control_chars(line) + "\n" }
+
+fn results(contest: Contest, ranked: [Standing]) -> Text {
+  var rows: List<List<Text>> = [
+    ["Place", "Pupil", "Booklet", "Score", "Right", "Blank", "Double", "In master order"],
+  ]
+  for standing in ranked {
+    scored = standing.scored
+    rows.push([
+      "{standing.place}",
+      scored.sheet.pupil,
+      contest.booklets[scored.sheet.booklet].code,
+      "{scored.score}",
+      "{scoring.count_right(contest.questions, scored.answers)}",
+      "{scored.answers.count(answer => answer is :blank)}",
+      "{scored.answers.count(answer => answer is :double)}",
+      marks.marks_text(scored.answers),
+    ])
+  }
+
+  "RESULTS\n" + unicode.format_table(rows, [:right, :right, :left, :right, :right, :right, :right])
+}

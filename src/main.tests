@@ -18,6 +18,13 @@ const three_sheets_report: Str = """
       1     12  Red         12      3      1       0  BA.D
       3    030  Blue         0      0      1       1  *BB.
 
+  POPULAR WRONG ANSWERS, in the master lettering
+  Question  Key        Right  Blank  Double  Wrong (pupils)
+         1  B              2      0       1
+         2  A or C         2      0       0  B (1)
+         3  withdrawn
+         4  D              2      1       0
+
   """
 
 test "prints the report for a file or for standard input" with scenarios {
@@ -29,6 +36,15 @@ test "prints the report for a file or for standard input" with scenarios {
     expect run_command("contest windows") == expected
     expect run_command("contest", input: three_sheets) == expected
     expect run_command("contest -", input: three_sheets) == expected
+  })
+}
+
+test "counts a wrong answer together across booklets" with scenarios {
+  with_tool(() => {
+    result = run_command("contest", input: "1 Red C...\n2 Blue .A..\n3 Blue .D..\n4 Red B...")
+    expect result.stdout.contains(
+      "  1  B              1      0       0  C (2), A (1)    more popular than the key\n"
+    )
   })
 }
 

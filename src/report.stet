@@ -7,13 +7,18 @@ import ./marks
 import ./scoring
 import ./sheets { Batch, Rejected }
 import ./standings { Standing }
+import ./tallies
 
 pub fn render(contest: Contest, batch: Batch) -> Text {
   ranked = standings.rank(contest, batch.sheets)
 
   var sections: List<Text> = [summary(contest, batch)]
   if not batch.rejected.is_empty() { sections.push(not_scored(contest, batch.rejected)) }
-  if not ranked.is_empty() { sections.push(results(contest, ranked)) }
+  if not ranked.is_empty() {
+    sections.push(results(contest, ranked))
+    sections.push(wrong_answers(contest, ranked))
+  }
+
   sections.join("\n")
 }
 
@@ -56,4 +61,30 @@ fn results(contest: Contest, ranked: [Standing]) -> Text {
   }
 
   "RESULTS\n" + unicode.format_table(rows, [:right, :right, :left, :right, :right, :right, :right])
+}
+
+fn wrong_answers(contest: Contest, ranked: [Standing]) -> Text {
+  var rows: List<List<Text>> = [["Question", "Key", "Right", "Blank", "Double", "Wrong (pupils)"]]
+  for at, question in contest.questions {
+    :scored(accepted, _) = question else {
+      rows.push(["{at + 1}", "withdrawn"])
+      continue
+    }
+
+    answers = ranked.map(standing => standing.scored.answers[at])
+    tally = tallies.tally(question, contest.choice_count, answers)
+    wrong = tally.wrong.map(each => "{marks.letter(each.choice)} ({each.pupils})").join(", ")
+    rows.push([
+      "{at + 1}",
+      accepted.map(choice => "{marks.letter(choice)}").join(" or "),
+      "{tally.right}",
+      "{tally.blank}",
+      "{tally.double}",
+      wrong,
+      if tally.wrong_beats_right() { "more popular than the key" } else { "" },
+    ])
+  }
+
+  "POPULAR WRONG ANSWERS, in the master lettering\n"
+    + unicode.format_table(rows, [:right, :left, :right, :right, :right])
 }

@@ -1,0 +1,39 @@
+// How the pupils answered each question.
+
+import ./marks { Choice, ChoiceCount, Mark }
+import ./scoring { Question }
+
+pub data WrongAnswer { choice: Choice, pupils: Size }
+
+// `wrong` has the wrong answers that anyone gave, most popular first, and then by letter.
+pub data Tally { right: Size, blank: Size, double: Size, wrong: List<WrongAnswer> }
+
+// `answers` has each pupil's answer to this question, in the master lettering.
+pub fn tally(question: Question, choice_count: ChoiceCount, answers: [Mark]) -> Tally {
+  // An accepted answer is never shown as a mistake.
+  claim every each in result.wrong { not question.accepts(:chose(each.choice)) }
+  claim every each in result.wrong {
+    each.pupils == answers.count(answer => answer == :chose(each.choice))
+  }
+
+  var wrong = List<WrongAnswer>()
+  for choice in 0..choice_count {
+    pupils = answers.count(answer => answer == :chose(choice))
+    if pupils > 0 and not question.accepts(:chose(choice)) {
+      wrong.push(WrongAnswer { choice, pupils })
+    }
+  }
+
+  wrong.sort_by(each => -each.pupils)
+  Tally {
+    right: answers.count(answer => question.accepts(answer)),
+    blank: answers.count(answer => answer is :blank),
+    double: answers.count(answer => answer is :double),
+    wrong,
+  }
+}
+
+// This is the sign of a good trap, or of a mistake in the key.
+pub fn Tally.wrong_beats_right(self) -> Bool {
+  @wrong.first() is some(favorite) and favorite.pupils > @right
+}

@@ -22,3 +22,38 @@ pub const small_contest_text: Str = """
   """
 
 pub fn small_contest() -> Contest { contests.parse(small_contest_text) }
+
+// All right is ABCDABCD in Red, and ACACBDBD in Blue, which agree only in the first and last rows.
+pub const long_contest_text: Str = """
+  choices 4
+  question 1 A
+  question 2 B
+  question 3 C
+  question 4 D
+  question 5 A 2
+  question 6 B 2
+  question 7 C 2
+  question 8 D 2
+
+  booklet Red
+  row 1 1 ABCD
+  row 2 2 ABCD
+  row 3 3 ABCD
+  row 4 4 ABCD
+  row 5 5 ABCD
+  row 6 6 ABCD
+  row 7 7 ABCD
+  row 8 8 ABCD
+
+  booklet Blue
+  row 1 5 ABCD
+  row 2 6 CABD
+  row 3 7 CDAB
+  row 4 8 BCDA
+  row 5 1 DABC
+  row 6 2 CDAB
+  row 7 3 BCDA
+  row 8 4 ABCD
+  """
+
+pub fn long_contest() -> Contest { contests.parse(long_contest_text) }

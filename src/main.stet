@@ -1,17 +1,24 @@
-// scorer CONTEST [SHEETS]
+// scorer [--min-gain N] CONTEST [SHEETS]
 
 import cli
 import io
 import system
 import ./contests { Contest }
+import ./mixups { MinGain }
 import ./report
 import ./sheets
 
 // Scores a contest's answer sheets. SHEETS has a line such as "104 Red BD.A*C" for each sheet,
 // where . is a blank and * is a double mark. Without SHEETS, it reads standard input.
-data Options { contest: cli.File, sheets: cli.FileOrDash? }
+data Options {
+  contest: cli.File,
+  sheets: cli.FileOrDash?,
+  min_gain: MinGain?,  // flag a mix-up if undoing it gets at least N more right
+}
 
-Options is cli.Cli { contest as "CONTEST", sheets as "SHEETS" }
+Options is cli.Cli {
+  contest as "CONTEST", sheets as "SHEETS", min_gain as "--min-gain N"
+}
 
 const some_not_scored: u8 = 1
 const bad_input: u8 = 2
@@ -42,8 +49,9 @@ fn main() -> u8 {
 
   text = read_sheets(options.sheets) catch e { return io.report(bad_input, "scorer: {e}") }
   batch = sheets.parse_lines(contest, text.lines())
+  min_gain = options.min_gain else mixups.default_min_gain(contest.questions)
 
-  io.write_stdout(report.render(contest, batch)) catch e {
+  io.write_stdout(report.render(contest, batch, min_gain)) catch e {
     return io.report(output_lost, "scorer: the report is incomplete: {e}")
   }
 

@@ -1,9 +1,9 @@
 // These tests run the real main on a simulated machine.
 import server/scenarios { CommandResult, run_command, write_file }
-import ./fixtures { small_contest_text }
+import ./fixtures { long_contest_text, small_contest_text }
 
 fn with_tool(scene: fn()) {
-  files: [(Str, [u8])] = [("contest", small_contest_text)]
+  files: [(Str, [u8])] = [("contest", small_contest_text), ("long", long_contest_text)]
   scenarios.run(main, autostart: false, files: files, scene)
 }
 
@@ -25,6 +25,10 @@ const three_sheets_report: Str = """
          3  withdrawn
          4  D              2      1       0
 
+  SHEETS TO CHECK
+  A mix-up is flagged if undoing it gets at least 3 more right. No score was changed.
+  None.
+
   """
 
 test "prints the report for a file or for standard input" with scenarios {
@@ -45,6 +49,32 @@ test "counts a wrong answer together across booklets" with scenarios {
     expect result.stdout.contains(
       "  1  B              1      0       0  C (2), A (1)    more popular than the key\n"
     )
+  })
+}
+
+test "a wrong booklet code is flagged, and the score stands" with scenarios {
+  with_tool(() => {
+    input = "1 Red ACACBDBD\n2 Red ABC.....\n"
+    flagged = run_command("long", input: input)
+    expect flagged.exit_code == 0
+    expect flagged.stdout.contains("""
+      Place  Pupil  Booklet  Score  Right  Blank  Double  In master order
+          1      1  Red          3      2      0       0  ACACBDBD         check
+          1      2  Red          3      3      5       0  ABC.....
+
+      """)
+    expect flagged.stdout.ends_with("""
+      A mix-up is flagged if undoing it gets at least 4 more right. No score was changed.
+      Pupil 1 (line 1, booklet Red) has 2 right and scores 3.
+        Wrong booklet code? Under Blue it would have 8 right and score 12.
+
+      """)
+
+    unflagged = run_command("long --min-gain 7", input: input).stdout
+    expect unflagged.ends_with("at least 7 more right. No score was changed.\nNone.\n")
+    expect unflagged.cut_text("SHEETS TO CHECK").0
+      == flagged.stdout.cut_text("SHEETS TO CHECK").0.replace("         check", "")
+    expect run_command("long --min-gain 0").exit_code == 2
   })
 }
 

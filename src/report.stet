@@ -4,19 +4,22 @@ import printf
 import unicode
 import ./contests { Contest }
 import ./marks
+import ./mixups { MinGain, Mixup }
 import ./scoring
 import ./sheets { Batch, Rejected }
-import ./standings { Standing }
+import ./standings { Scored, Standing }
 import ./tallies
 
-pub fn render(contest: Contest, batch: Batch) -> Text {
+pub fn render(contest: Contest, batch: Batch, min_gain: MinGain) -> Text {
   ranked = standings.rank(contest, batch.sheets)
+  flags = ranked.map(standing => flags_for(contest, standing.scored, min_gain))
 
   var sections: List<Text> = [summary(contest, batch)]
   if not batch.rejected.is_empty() { sections.push(not_scored(contest, batch.rejected)) }
   if not ranked.is_empty() {
-    sections.push(results(contest, ranked))
+    sections.push(results(contest, ranked, flags))
     sections.push(wrong_answers(contest, ranked))
+    sections.push(sheets_to_check(contest, ranked, flags, min_gain))
   }
 
   sections.join("\n")
@@ -42,11 +45,12 @@ fn not_scored(contest: Contest, rejected: [Rejected]) -> Text {
 // The input may hold characters that a terminal would act on.
 fn safe_line(line: Str) -> Text { printf.replace_control_chars(line) + "\n" }
 
-fn results(contest: Contest, ranked: [Standing]) -> Text {
+// `flags` has the reasons to check each sheet in `ranked`.
+fn results(contest: Contest, ranked: [Standing], flags: [List<Text>]) -> Text {
   var rows: List<List<Text>> = [
     ["Place", "Pupil", "Booklet", "Score", "Right", "Blank", "Double", "In master order"],
   ]
-  for standing in ranked {
+  for at, standing in ranked {
     scored = standing.scored
     rows.push([
       "{standing.place}",
@@ -57,6 +61,7 @@ fn results(contest: Contest, ranked: [Standing]) -> Text {
       "{scored.answers.count(answer => answer is :blank)}",
       "{scored.answers.count(answer => answer is :double)}",
       marks.marks_text(scored.answers),
+      if flags[at].is_empty() { "" } else { "check" },
     ])
   }
 
@@ -87,4 +92,44 @@ fn wrong_answers(contest: Contest, ranked: [Standing]) -> Text {
 
   "POPULAR WRONG ANSWERS, in the master lettering\n"
     + unicode.format_table(rows, [:right, :left, :right, :right, :right])
+}
+
+fn flags_for(contest: Contest, scored: Scored, min_gain: MinGain) -> List<Text> {
+  mixups.suspicions(contest, scored.sheet, min_gain).map(suspicion => {
+    fit = suspicion.fit
+    "{describe(contest, suspicion.mixup)} it would have {fit.right} right and score {fit.score}."
+  })
+}
+
+fn describe(contest: Contest, mixup: Mixup) -> Text {
+  match mixup {
+    :other_booklet(at) => "Wrong booklet code? Under {contest.booklets[at].code}"
+  }
+}
+
+fn sheets_to_check(
+  contest: Contest,
+  ranked: [Standing],
+  flags: [List<Text>],
+  min_gain: MinGain,
+) -> Text {
+  var text = "SHEETS TO CHECK\n"
+  text.add("A mix-up is flagged if undoing it gets at least {min_gain} more right. ")
+  text.add("No score was changed.\n")
+  if flags.all(reasons => reasons.is_empty()) { return text + "None.\n" }
+
+  for at, standing in ranked {
+    if flags[at].is_empty() { continue }
+    text.add(safe_line(introduce(contest, standing.scored)))
+    for reason in flags[at] { text.add(safe_line("  {reason}")) }
+  }
+
+  text
+}
+
+fn introduce(contest: Contest, scored: Scored) -> Text {
+  sheet = scored.sheet
+  right = scoring.count_right(contest.questions, scored.answers)
+  "Pupil {sheet.pupil} (line {sheet.line}, booklet {contest.booklets[sheet.booklet].code}) "
+    + "has {right} right and scores {scored.score}."
 }

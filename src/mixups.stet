@@ -1,0 +1,48 @@
+// Finds the other ways to read a sheet that would fit the key far better.
+
+import ./booklets { Booklet }
+import ./contests { Contest }
+import ./marks { Mark }
+import ./scoring { Question }
+import ./sheets { Sheet }
+
+// How many more right answers make a fit "far better".
+pub type MinGain = Int where it >= 1
+
+// What luck can gain grows with the square root of the number of questions. This is the smallest
+// number whose square is at least 1.5 times the questions that count, and never less than 3.
+pub fn default_min_gain(questions: [Question]) -> MinGain {
+  counted = questions.count(question => question is not :withdrawn)
+  var gain = 3
+  while 2 * gain * gain < 3 * counted { gain += 1 }
+  gain
+}
+
+// Fit is judged by right answers and not by points, so that a lucky guess at a hard question isn't
+// stronger evidence than any other.
+pub data Fit { right: Int, score: Int }
+
+pub type Mixup = other_booklet(Size)
+
+// `fit` is how the sheet would do if the mix-up were undone.
+pub data Suspicion { mixup: Mixup, fit: Fit }
+
+pub fn fit_of(questions: [Question], booklet: Booklet, marks: [Mark]) -> Fit {
+  answers = booklet.to_master(marks)
+  Fit { right: scoring.count_right(questions, answers), score: scoring.score(questions, answers) }
+}
+
+// Lists the best fit first.
+pub fn suspicions(contest: Contest, sheet: Sheet, min_gain: MinGain) -> List<Suspicion> {
+  as_marked = fit_of(contest.questions, contest.booklets[sheet.booklet], sheet.marks)
+
+  var found = List<Suspicion>()
+  for at, booklet in contest.booklets {
+    fit = fit_of(contest.questions, booklet, sheet.marks)
+    found.push(Suspicion { mixup: :other_booklet(at), fit })
+  }
+
+  found.retain(each => each.fit.right - as_marked.right >= min_gain)
+  found.sort_by(each => -each.fit.right)
+  found
+}

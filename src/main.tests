@@ -78,6 +78,20 @@ test "a wrong booklet code is flagged, and the score stands" with scenarios {
   })
 }
 
+test "a shift in either direction is flagged, and the score stands" with scenarios {
+  with_tool(() => {
+    expect run_command("long", input: "1 Red AB.CDABC\n2 Red ACDABCD.\n").stdout.ends_with("""
+      Pupil 1 (line 1, booklet Red) has 2 right and scores 2.
+        Skipped row 3? With rows 4 to 8 moved up one it would have 7 right and score 10.
+      Pupil 2 (line 2, booklet Red) has 1 right and scores 1.
+        Forgot a blank in row 2? With rows 2 to 7 moved down one it would have 7 right and score 11.
+
+      """)
+    expect run_command("long --min-gain 1", input: "1 Red ABCDAB.C").stdout
+      .contains("Skipped row 7? With row 8 moved up one")
+  })
+}
+
 test "with no sheets, there's only a summary" with scenarios {
   with_tool(() => {
     expect run_command("contest") == CommandResult {

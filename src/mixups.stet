@@ -5,6 +5,7 @@ import ./contests { Contest }
 import ./marks { Mark }
 import ./scoring { Question }
 import ./sheets { Sheet }
+import ./shifts { Shift }
 
 // How many more right answers make a fit "far better".
 pub type MinGain = Int where it >= 1
@@ -22,7 +23,7 @@ pub fn default_min_gain(questions: [Question]) -> MinGain {
 // stronger evidence than any other.
 pub data Fit { right: Int, score: Int }
 
-pub type Mixup = other_booklet(Size)
+pub type Mixup = other_booklet(Size) | shift(Shift)
 
 // `fit` is how the sheet would do if the mix-up were undone.
 pub data Suspicion { mixup: Mixup, fit: Fit }
@@ -32,14 +33,20 @@ pub fn fit_of(questions: [Question], booklet: Booklet, marks: [Mark]) -> Fit {
   Fit { right: scoring.count_right(questions, answers), score: scoring.score(questions, answers) }
 }
 
-// Lists the best fit first.
+// Lists every booklet that fits far better, and the best shift if that does. The best fit is first.
 pub fn suspicions(contest: Contest, sheet: Sheet, min_gain: MinGain) -> List<Suspicion> {
-  as_marked = fit_of(contest.questions, contest.booklets[sheet.booklet], sheet.marks)
+  named = contest.booklets[sheet.booklet]
+  as_marked = fit_of(contest.questions, named, sheet.marks)
 
   var found = List<Suspicion>()
   for at, booklet in contest.booklets {
     fit = fit_of(contest.questions, booklet, sheet.marks)
     found.push(Suspicion { mixup: :other_booklet(at), fit })
+  }
+
+  if shifts.best_shift(contest.questions, named, sheet.marks) is some(shift) {
+    fit = fit_of(contest.questions, named, shift.undo(sheet.marks))
+    found.push(Suspicion { mixup: :shift(shift), fit })
   }
 
   found.retain(each => each.fit.right - as_marked.right >= min_gain)

@@ -104,7 +104,21 @@ fn flags_for(contest: Contest, scored: Scored, min_gain: MinGain) -> List<Text> 
 fn describe(contest: Contest, mixup: Mixup) -> Text {
   match mixup {
     :other_booklet(at) => "Wrong booklet code? Under {contest.booklets[at].code}"
+    :shift(shift) => describe_shift(shift.dropped + 1, shift.vacated + 1)
   }
+}
+
+// These rows are counted from 1, as on the sheet.
+fn describe_shift(dropped: Int, vacated: Int) -> Text {
+  if dropped < vacated {
+    "Skipped row {dropped}? With {row_range(dropped + 1, vacated)} moved up one"
+  } else {
+    "Forgot a blank in row {vacated}? With {row_range(vacated, dropped - 1)} moved down one"
+  }
+}
+
+fn row_range(first: Int, last: Int) -> Text {
+  if first == last { "row {first}" } else { "rows {first} to {last}" }
 }
 
 fn sheets_to_check(

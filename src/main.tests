@@ -92,6 +92,23 @@ test "a shift in either direction is flagged, and the score stands" with scenari
   })
 }
 
+test "sheets with the same pupil number are all scored and flagged" with scenarios {
+  with_tool(() => {
+    twice = run_command("contest", input: "7 Red B...\n70 Red ....\n007 Blue A...\n")
+    expect twice.exit_code == 0
+    expect twice.stdout.ends_with("""
+      No score was changed.
+      Pupil 007 (line 3, booklet Blue) has 1 right and scores 5.
+        Wrong pupil number? It's also on line 1.
+      Pupil 7 (line 1, booklet Red) has 1 right and scores 3.
+        Wrong pupil number? It's also on line 3.
+
+      """)
+    expect run_command("contest", input: "7 Red ....\n".repeat(3)).stdout
+      .ends_with("It's also on line 1 and 1 more.\n")
+  })
+}
+
 test "with no sheets, there's only a summary" with scenarios {
   with_tool(() => {
     expect run_command("contest") == CommandResult {

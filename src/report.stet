@@ -6,13 +6,17 @@ import ./contests { Contest }
 import ./marks
 import ./mixups { MinGain, Mixup }
 import ./scoring
-import ./sheets { Batch, Rejected }
+import ./sheets { Batch, Rejected, Sheet }
 import ./standings { Scored, Standing }
 import ./tallies
 
 pub fn render(contest: Contest, batch: Batch, min_gain: MinGain) -> Text {
   ranked = standings.rank(contest, batch.sheets)
-  flags = ranked.map(standing => flags_for(contest, standing.scored, min_gain))
+  lines_by_pupil = sheets.lines_by_pupil(batch.sheets)
+  flags = ranked.map(standing => {
+    sheet = standing.scored.sheet
+    repeat_flags(sheet, lines_by_pupil[sheet.pupil_key()]) + mixup_flags(contest, sheet, min_gain)
+  })
 
   var sections: List<Text> = [summary(contest, batch)]
   if not batch.rejected.is_empty() { sections.push(not_scored(contest, batch.rejected)) }
@@ -94,8 +98,15 @@ fn wrong_answers(contest: Contest, ranked: [Standing]) -> Text {
     + unicode.format_table(rows, [:right, :left, :right, :right, :right])
 }
 
-fn flags_for(contest: Contest, scored: Scored, min_gain: MinGain) -> List<Text> {
-  mixups.suspicions(contest, scored.sheet, min_gain).map(suspicion => {
+// `lines` has every line with this sheet's pupil number, including its own.
+fn repeat_flags(sheet: Sheet, lines: [Int]) -> List<Text> {
+  other = lines.first_where(line => line != sheet.line) else return []
+  more = if lines.size > 2 { " and {lines.size - 2} more" } else { "" }
+  ["Wrong pupil number? It's also on line {other}{more}."]
+}
+
+fn mixup_flags(contest: Contest, sheet: Sheet, min_gain: MinGain) -> List<Text> {
+  mixups.suspicions(contest, sheet, min_gain).map(suspicion => {
     fit = suspicion.fit
     "{describe(contest, suspicion.mixup)} it would have {fit.right} right and score {fit.score}."
   })

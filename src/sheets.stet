@@ -99,7 +99,16 @@ pub fn Problem.message(self, contest: Contest) -> Text {
 }
 
 // Sorts pupil numbers by value, however long they are. 007 and 7 have the same key.
-pub fn Sheet.pupil_key(self) -> (Int, Text) {
+pub type PupilKey = (Int, Text)
+
+pub fn Sheet.pupil_key(self) -> PupilKey {
   digits = @pupil[@pupil.skip(0, "0")..]
   (digits.size, digits)
+}
+
+// Returns each pupil's lines, in order.
+pub fn lines_by_pupil(sheets: [Sheet]) -> Map<PupilKey, List<Int>> {
+  var lines = Map<PupilKey, List<Int>>()
+  for sheet in sheets { lines.get_or_insert(sheet.pupil_key(), []).push(sheet.line) }
+  lines
 }

@@ -33,8 +33,35 @@ pub fn fit_of(questions: [Question], booklet: Booklet, marks: [Mark]) -> Fit {
   Fit { right: scoring.count_right(questions, answers), score: scoring.score(questions, answers) }
 }
 
+spec fn fit_as_marked(contest: Contest, sheet: Sheet) -> Fit {
+  fit_of(contest.questions, contest.booklets[sheet.booklet], sheet.marks)
+}
+
+spec fn fit_if_undone(contest: Contest, sheet: Sheet, mixup: Mixup) -> Fit {
+  match mixup {
+    :other_booklet(at) => fit_of(contest.questions, contest.booklets[at], sheet.marks)
+    :shift(shift) =>
+      fit_of(contest.questions, contest.booklets[sheet.booklet], shift.undo(sheet.marks))
+  }
+}
+
 // Lists every booklet that fits far better, and the best shift if that does. The best fit is first.
 pub fn suspicions(contest: Contest, sheet: Sheet, min_gain: MinGain) -> List<Suspicion> {
+  // A flag's figures are those of the sheet with that mix-up undone, and are far better.
+  claim every each in result {
+    each.fit == fit_if_undone(contest, sheet, each.mixup)
+      and each.fit.right >= fit_as_marked(contest, sheet).right + min_gain
+  }
+
+  // No booklet that fits far better is missed.
+  claim every at, booklet in contest.booklets {
+    if fit_of(contest.questions, booklet, sheet.marks) returns fit {
+      if fit.right >= fit_as_marked(contest, sheet).right + min_gain {
+        result.has(Suspicion { mixup: :other_booklet(at), fit })
+      }
+    }
+  }
+
   named = contest.booklets[sheet.booklet]
   as_marked = fit_of(contest.questions, named, sheet.marks)
 

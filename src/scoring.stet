@@ -47,6 +47,7 @@ pub fn score(questions: [Question], answers: [Mark]) -> Int {
 
 pub fn count_right(questions: [Question], answers: [Mark]) -> Int {
   require answers.size == questions.size
+  claim result == range_list(0, questions.size).count(at => earned(questions[at], answers[at]) > 0)
 
   var count = 0
   for at, question in questions {

@@ -20,3 +20,21 @@ The spec is a short brief, so these were decided without the owner.
 5. No sheet vanishes. Each one is either scored or listed as not scored, with the reason.
 6. A higher score always has a better place, and equal scores share a place.
 7. A sheet is flagged as a mix-up exactly when another booklet or a one-row shift fits far better.
+
+## Other rules
+- A tie uses up the next places, as in 1, 2, 2, 4, and is listed by pupil number.
+- A pupil number is all digits. It's printed as written, and 007 is the same pupil as 7.
+- A space is never a blank, and a line of the wrong length is never padded or cut. It isn't scored.
+- A sheet with an unknown booklet code, or a letter beyond the choices, isn't scored.
+- The sheets file has no comments, so that a stray `#` can't hide a sheet.
+- Both files are UTF-8. Only the letters A to Z in a booklet code match in either case.
+- Every question has the same number of choices, from 2 to 26. Points are 1 or more.
+- A withdrawn question's line may keep its points, which are ignored.
+- A double mark earns nothing, even where several answers are accepted.
+- The Blank and Double counts in the results include withdrawn questions, and Right doesn't.
+- The wrong answers count every scored sheet as marked, including flagged ones. A question is noted
+  if one wrong answer was chosen more often than all its accepted answers together.
+- Fit is judged by right answers, not points. The default gain is the smallest whole number whose
+  square is at least 1.5 times the questions that count, and is at least 3.
+- A flagged sheet lists every booklet that gains enough, and only the best shift. Between shifts that
+  gain the same, one that drops a blank row is preferred. A shift is only tried in the named booklet.

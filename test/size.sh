@@ -24,7 +24,7 @@ try_size() {
   start=$(date +%s)
   "$PROGRAM" contest sheets > out
   echo "$1 sheets of $2 questions took $(( $(date +%s) - start )) s"
-  grep -q "^$1 sheets scored, 0 not scored" out
+  head -n 1 out | tr -d , | grep -q "^$1 sheets scored 0 not scored"
 }
 
 try_size 100000 30

@@ -12,11 +12,7 @@ pub fn Row.to_master(self, mark: Mark) -> Mark {
 }
 
 // `row_of` has the row in which each master question is printed.
-pub type Booklet {
-  pub readonly code: Text,
-  pub readonly rows: List<Row>,
-  pub readonly row_of: List<Size>,
-}
+pub type Booklet { pub readonly code: Text, pub readonly rows: List<Row>, row_of: List<Size> }
   // Every question is printed exactly once.
   claim @row_of.size == @rows.size
   claim every question, row in @row_of { row < @rows.size and @rows[row].question == question }

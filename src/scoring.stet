@@ -74,7 +74,10 @@ pub proof fn same_choices_earn_the_same(
     if score(questions, b.to_master(marks_b)) returns score_b { score_a == score_b }
   }
 
+  // The first sheet earns what the master choices do.
   earns_what_was_chosen(questions, choices, a, marks_a)
+
+  // So does the second.
   earns_what_was_chosen(questions, choices, b, marks_b)
 }
 
@@ -93,8 +96,6 @@ proof fn earns_what_was_chosen(
   if booklet.to_master(marks) returns answers {
     prove every at in 0..questions.size {
       earned(questions[at], answers[at]) == earned(questions[at], choices[at])
-    } by {
-      prove booklet.rows[booklet.row_of[at]].question == at
     }
   }
 }

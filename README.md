@@ -54,8 +54,8 @@ to 32. `--min-gain N` sets it. Sheets that share a pupil number are flagged too.
 
 In simulated contests of 24 questions with 5 choices and 4 booklets, a pupil who gets 70% right is
 flagged for at least 95% of wrong codes, and 85% of rows skipped in the first half. With no mix-up,
-at most 1% of pupils who get half right are flagged, and about 10% of pure guessers. A weak sheet or
-a slip near the end leaves too little to go on, and a sheet with two mix-ups may be missed.
+at most 1% of pupils who get half right are flagged, and at most 12% of pure guessers. A weak sheet
+or a slip near the end leaves too little to go on, and a sheet with two mix-ups may be missed.
 
 ## What's proved, and what's tested
 Proved, for any contest and sheets once they've been read:
@@ -65,7 +65,7 @@ Proved, for any contest and sheets once they've been read:
 - Each mark goes to its own question, where a blank stays a blank and a double mark a double mark.
 - Every line that isn't empty is kept once, as a sheet or as not scored, and every sheet is ranked
   once. A higher score has a better place, and equal scores share one.
-- An accepted answer is never tallied as a wrong one.
+- A question's tally has each wrong answer, with its true count, and never an accepted one.
 - Every mix-up that's flagged gains enough, and no booklet that gains enough is missed.
 
 Only tested: reading the contest file, splitting a line into its fields, finding and undoing the

@@ -29,6 +29,9 @@ pub type Mixup = other_booklet(Size) | shift(Shift)
 pub data Suspicion { mixup: Mixup, fit: Fit }
 
 pub fn fit_of(questions: [Question], booklet: Booklet, marks: [Mark]) -> Fit {
+  claim result.right == scoring.count_right(questions, booklet.to_master(marks))
+  claim result.score == scoring.total_earned(questions, booklet.to_master(marks))
+
   answers = booklet.to_master(marks)
   Fit { right: scoring.count_right(questions, answers), score: scoring.score(questions, answers) }
 }

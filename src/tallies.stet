@@ -11,9 +11,16 @@ pub data Tally { right: Size, blank: Size, double: Size, wrong: List<WrongAnswer
 // `answers` has each pupil's answer to this question, in the master lettering.
 pub fn tally(question: Question, choice_count: ChoiceCount, answers: [Mark]) -> Tally {
   // An accepted answer is never shown as a mistake.
-  claim every each in result.wrong { not question.accepts(:chose(each.choice)) }
+  claim every each in result.wrong { scoring.earned(question, :chose(each.choice)) == 0 }
   claim every each in result.wrong {
     each.pupils == answers.count(answer => answer == :chose(each.choice))
+  }
+
+  // No wrong answer that a pupil gave is left out.
+  claim every choice in 0..choice_count {
+    if answers.has(:chose(choice)) and scoring.earned(question, :chose(choice)) == 0 {
+      result.wrong.any(each => each.choice == choice)
+    }
   }
 
   var wrong = List<WrongAnswer>()

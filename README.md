@@ -64,7 +64,7 @@ Proved, for any contest and sheets once they've been read:
   sheet names. So no flag changes it, and a withdrawn question, a blank or a double mark earns 0.
 - Each mark goes to its own question, where a blank stays a blank and a double mark a double mark.
 - Every line that isn't empty is kept once, as a sheet or as not scored, and every sheet is ranked
-  once. A higher score has a better place, and equal scores share one.
+  once. Its place is one more than the number of higher scores, and the best score is listed first.
 - A question's tally has each wrong answer, with its true count, and never an accepted one.
 - Every mix-up that's flagged gains enough, and no booklet that gains enough is missed.
 

@@ -37,6 +37,8 @@ pub fn rank(contest: Contest, sheets: [Sheet]) -> List<Standing> {
   claim is_permutation(result.map(standing => standing.scored.sheet), sheets)
   claim every standing in result { is_scored_as_marked(contest, standing.scored) }
   claim are_places_fair(result)
+  claim are_places_exact(result)
+  claim is_in_listing_order(result.map(standing => standing.scored))
 
   scored = sheets.map(sheet => score_sheet(contest, sheet))
   spec unsorted = scored
@@ -56,6 +58,24 @@ pub spec fn are_places_fair(standings: [Standing]) -> Bool {
   }
 }
 
+// True if each place is one more than the number of sheets that scored higher.
+pub spec fn are_places_exact(standings: [Standing]) -> Bool {
+  every standing in standings {
+    standing.place == 1 + standings.count(other => other.scored.score > standing.scored.score)
+  }
+}
+
+// True if the scores never rise down the list, and equal ones are in order of pupil number.
+pub spec fn is_in_listing_order(ranked: [Scored]) -> Bool {
+  every later in 0..ranked.size {
+    every earlier in 0..later {
+      ranked[earlier].score > ranked[later].score
+        or (ranked[earlier].score == ranked[later].score
+          and ranked[earlier].sheet.pupil_key() <= ranked[later].sheet.pupil_key())
+    }
+  }
+}
+
 // A tie shares a place and uses up the next ones, as in 1, 2, 2, 4.
 fn assign_places(ranked: [Scored]) -> List<Standing> {
   proved require every later in 0..ranked.size {
@@ -64,6 +84,7 @@ fn assign_places(ranked: [Scored]) -> List<Standing> {
 
   claim result.map(standing => standing.scored) == ranked
   claim are_places_fair(result)
+  claim are_places_exact(result)
 
   var standings = List<Standing>()
   for at, scored in ranked {

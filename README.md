@@ -65,7 +65,8 @@ Proved, for any contest and sheets once they've been read:
 - Each mark goes to its own question, where a blank stays a blank and a double mark a double mark.
 - Every line that isn't empty is kept once, as a sheet or as not scored, and every sheet is ranked
   once. Its place is one more than the number of higher scores, and the best score is listed first.
-- A question's tally has each wrong answer, with its true count, and never an accepted one.
+- A question's right, blank and double counts are true. Each wrong answer that was given comes once,
+  with its true count, most popular first, and an accepted one never does.
 - Every mix-up that's flagged gains enough, and no booklet that gains enough is missed.
 
 Only tested: reading the contest file, splitting a line into its fields, finding and undoing the

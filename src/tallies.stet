@@ -8,12 +8,20 @@ pub data WrongAnswer { choice: Choice, pupils: Size }
 // `wrong` has the wrong answers that anyone gave, most popular first, and then by letter.
 pub data Tally { right: Size, blank: Size, double: Size, wrong: List<WrongAnswer> }
 
+spec fn is_listed_before(a: WrongAnswer, b: WrongAnswer) -> Bool {
+  a.choice != b.choice and (a.pupils > b.pupils or (a.pupils == b.pupils and a.choice < b.choice))
+}
+
 // `answers` has each pupil's answer to this question, in the master lettering.
 pub fn tally(question: Question, choice_count: ChoiceCount, answers: [Mark]) -> Tally {
-  // An accepted answer is never shown as a mistake.
+  claim result.right == answers.count(answer => scoring.earned(question, answer) > 0)
+  claim result.blank == answers.count_of(:blank)
+  claim result.double == answers.count_of(:double)
+
+  // An accepted answer is never shown as a mistake, and nor is one that nobody gave.
   claim every each in result.wrong { scoring.earned(question, :chose(each.choice)) == 0 }
   claim every each in result.wrong {
-    each.pupils == answers.count(answer => answer == :chose(each.choice))
+    each.pupils > 0 and each.pupils == answers.count(answer => answer == :chose(each.choice))
   }
 
   // No wrong answer that a pupil gave is left out.
@@ -23,8 +31,21 @@ pub fn tally(question: Question, choice_count: ChoiceCount, answers: [Mark]) -> 
     }
   }
 
+  // Each wrong answer comes once, most popular first, and then by letter.
+  claim every later in 0..result.wrong.size {
+    every earlier in 0..later { is_listed_before(result.wrong[earlier], result.wrong[later]) }
+  }
+
+  // A question is noted exactly when some wrong answer is more popular than the key.
+  claim result.wrong_beats_right() == result.wrong.any(each => each.pupils > result.right)
+
   var wrong = List<WrongAnswer>()
   for choice in 0..choice_count {
+    invariant every each in wrong { each.choice < choice }
+    invariant every later in 0..wrong.size {
+      every earlier in 0..later { wrong[earlier].choice < wrong[later].choice }
+    }
+
     pupils = answers.count(answer => answer == :chose(choice))
     if pupils > 0 and not question.accepts(:chose(choice)) {
       wrong.push(WrongAnswer { choice, pupils })

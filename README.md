@@ -58,7 +58,9 @@ at most 1% of pupils who get half right are flagged, and at most 12% of pure gue
 or a slip near the end leaves too little to go on, and a sheet with two mix-ups may be missed.
 
 ## What's proved, and what's tested
-Proved, for any contest and sheets once they've been read:
+Proved, for any contest once it's been read, and any lines of sheets:
+- A sheet has the pupil, booklet and marks that its line spells. Such a line is always scored, and
+  the problem that's found with any other line is one that it really has.
 - The same choices earn the same score in every booklet.
 - Each score is the sum of the points for the accepted answers, as marked, in the booklet that the
   sheet names. So no flag changes it, and a withdrawn question, a blank or a double mark earns 0.
@@ -69,7 +71,7 @@ Proved, for any contest and sheets once they've been read:
   with its true count, most popular first, and an accepted one never does.
 - Every mix-up that's flagged gains enough, and no booklet that gains enough is missed.
 
-Only tested: reading the contest file, splitting a line into its fields, finding and undoing the
+Only tested: reading the contest file, finding and undoing the
 best shift (against trying every one), repeated pupil numbers, the rates above, and printing the
 report. That a booklet has each question and choice once, and that the points can be added up, is
 checked when the contest file is read.

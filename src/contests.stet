@@ -12,6 +12,11 @@ pub type Contest {
   claim every booklet in @booklets { booklet.rows.size == @questions.size }
 
 pub fn Contest.find_booklet(self, code: Str) -> Size? {
+  claim match result {
+    some(at) => at < @booklets.size and @booklets[at].code.equals_no_case_ascii(code)
+    none => every booklet in @booklets { not booklet.code.equals_no_case_ascii(code) }
+  }
+
   @booklets.find_where(booklet => booklet.code.equals_no_case_ascii(code))
 }
 

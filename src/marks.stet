@@ -18,7 +18,20 @@ pub fn parse_choice(symbol: Char, choice_count: ChoiceCount) -> Choice? {
   if 0 <= position < choice_count { position } else { none }
 }
 
+// True if the character with this code point is a way to type the mark.
+pub spec fn stands_for(code: Int, mark: Mark, choice_count: Int) -> Bool {
+  match mark {
+    :chose(choice) => choice < choice_count and (code == 'A' + choice or code == 'a' + choice)
+    :blank => code == '.' or code == '-'
+    :double => code == '*'
+  }
+}
+
 pub fn parse_mark(symbol: Char, choice_count: ChoiceCount) -> Mark? {
+  claim every mark: Mark {
+    (result == mark) == stands_for(Int(symbol), mark, choice_count)
+  }
+
   claim (result is some(:blank)) == (symbol == '.' or symbol == '-')
   claim (result is some(:double)) == (symbol == '*')
   claim if result is some(:chose(choice)) {

@@ -18,10 +18,67 @@ pub type Problem =
 
 pub data Batch { sheets: List<Sheet>, rejected: List<Rejected> }
 
+// True if the line's three words are the sheet's pupil, its booklet's code and its marks, with one
+// character for each row.
+pub spec fn spells(contest: Contest, text: [u8], sheet: Sheet) -> Bool {
+  [pupil, code, answers] = text.word_list() else return false
+  symbols = utf8_chars(answers)
+  sheet.pupil.bytes == pupil
+    and is_all_digits(pupil)
+    and contest.booklets.get(sheet.booklet) is some(booklet)
+    and booklet.code.bytes.equals_no_case_ascii(code)
+    and sheet.marks.size == symbols.size == contest.questions.size
+    and every at, mark in sheet.marks { marks.stands_for(symbols[at], mark, contest.choice_count) }
+}
+
+pub spec fn is_all_digits(word: [u8]) -> Bool {
+  every byte in word { '0' <= byte <= '9' }
+}
+
+// True if the line really has this problem.
+pub spec fn has_problem(contest: Contest, text: [u8], problem: Problem) -> Bool {
+  [pupil, code, answers] = text.word_list() else return problem is :not_three_fields
+  symbols = utf8_chars(answers)
+  match problem {
+    :not_three_fields => false
+    :bad_pupil_number => not is_all_digits(pupil)
+    :unknown_booklet => every booklet in contest.booklets {
+      not booklet.code.bytes.equals_no_case_ascii(code)
+    }
+    :wrong_length(size) => size == symbols.size and size != contest.questions.size
+    :bad_mark(row, symbol) => symbols.get(row - 1) == Int(symbol) and every mark: Mark {
+      not marks.stands_for(Int(symbol), mark, contest.choice_count)
+    }
+  }
+}
+
+// A line that spells a sheet has no problem, so `parse_lines` can't refuse it.
+pub proof fn good_lines_have_no_problem(
+  contest: Contest,
+  text: Str,
+  sheet: Sheet,
+  problem: Problem,
+) {
+  require spells(contest, text, sheet)
+  claim not has_problem(contest, text, problem)
+}
+
 pub fn parse_lines(contest: Contest, lines: [Str]) -> Batch {
   // No sheet vanishes, and none is counted twice.
   claim every at, text in lines {
     times_listed(result, at + 1) == if text.is_blank() { 0 } else { 1 }
+  }
+
+  // Each sheet is what its own line says.
+  claim every sheet in result.sheets {
+    lines.get(sheet.line - 1) is some(text) and spells(contest, text, sheet)
+  }
+
+  // A line is only refused for a problem that it has.
+  claim every each in result.rejected {
+    lines.get(each.line - 1) is some(text)
+      and each.text == text.trim()
+      and has_problem(contest, text, each.problem)
   }
 
   var batch = Batch { sheets: [], rejected: [] }
@@ -56,6 +113,9 @@ fn parse_sheet(contest: Contest, line: Int, text: Str) -> Sheet {
     result.line == line and result.marks.size == contest.questions.size
   }
 
+  claim if succeeds { spells(contest, text, result) }
+  claim if fails problem { has_problem(contest, text, problem) }
+
   [pupil, code, answers] = text.words().list() else fail Problem.not_three_fields
   if not pupil.bytes.all(byte => byte.is_digit()) { fail Problem.bad_pupil_number }
   booklet = contest.find_booklet(code) else fail Problem.unknown_booklet
@@ -72,6 +132,12 @@ fn parse_marks(symbols: [Char], choice_count: ChoiceCount) -> List<Mark> {
   claim if succeeds {
     result.size == symbols.size
       and every at, mark in result { marks.parse_mark(symbols[at], choice_count) == mark }
+  }
+
+  claim if fails problem {
+    problem is :bad_mark(row, symbol)
+      and symbols.get(row - 1) == symbol
+      and every mark: Mark { not marks.stands_for(Int(symbol), mark, choice_count) }
   }
 
   var parsed = List<Mark>()

@@ -51,3 +51,29 @@ pub fn Booklet.to_master(self, marks: [Mark]) -> List<Mark> {
   for row in @row_of { answers.push(@rows[row].to_master(marks[row])) }
   answers
 }
+
+// A booklet's rows meet each question once, so a count comes to the same in either order. Here
+// `by_row` and `by_question` have the same facts, and only the questions before `end` are counted.
+pub proof fn count_in_either_order(
+  booklet: Booklet,
+  by_row: [Bool],
+  by_question: [Bool],
+  end: Int,
+) {
+  require by_row.size == by_question.size == booklet.rows.size, 0 <= end <= by_row.size
+  require every at, row in booklet.rows { by_row[at] == by_question[row.question] }
+  decreases end
+
+  claim range_list(0, by_row.size).count(at => booklet.rows[at].question < end and by_row[at])
+    == range_list(0, end).count(question => by_question[question])
+
+  if end > 0 {
+    count_in_either_order(booklet, by_row, by_question, end - 1)
+    count_differs_at(
+      range_list(0, by_row.size),
+      booklet.row_of[end - 1],
+      at => booklet.rows[at].question < end and by_row[at],
+      at => booklet.rows[at].question < end - 1 and by_row[at],
+    )
+  }
+}

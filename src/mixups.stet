@@ -31,9 +31,12 @@ pub data Suspicion { mixup: Mixup, fit: Fit }
 pub fn fit_of(questions: [Question], booklet: Booklet, marks: [Mark]) -> Fit {
   claim result.right == scoring.count_right(questions, booklet.to_master(marks))
   claim result.score == scoring.total_earned(questions, booklet.to_master(marks))
+  claim result.right == scoring.right_by_rows(questions, booklet, marks)
 
   answers = booklet.to_master(marks)
-  Fit { right: scoring.count_right(questions, answers), score: scoring.score(questions, answers) }
+  right = scoring.count_right(questions, answers)
+  proof scoring.counts_agree(questions, booklet, marks, answers)
+  Fit { right, score: scoring.score(questions, answers) }
 }
 
 spec fn fit_as_marked(contest: Contest, sheet: Sheet) -> Fit {

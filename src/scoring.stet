@@ -57,6 +57,34 @@ pub fn count_right(questions: [Question], answers: [Mark]) -> Int {
   count
 }
 
+// True if the mark would be right in this row of the booklet.
+pub spec fn is_right_in(questions: [Question], booklet: Booklet, at: Int, mark: Mark) -> Bool {
+  booklet.rows.get(at) is some(row)
+    and questions.get(row.question) is some(:scored(accepted, _))
+    and mark is :chose(printed)
+    and row.choices.get(printed) is some(choice)
+    and accepted.has(choice)
+}
+
+// How many marks are right, going down the sheet as a person would.
+pub spec fn right_by_rows(questions: [Question], booklet: Booklet, marks: [Mark]) -> Int {
+  range_list(0, marks.size).count(at => is_right_in(questions, booklet, at, marks[at]))
+}
+
+// Counting in the master order and counting down the sheet come to the same.
+pub proof fn counts_agree(questions: [Question], booklet: Booklet, marks: [Mark], answers: [Mark]) {
+  require marks.size == answers.size == booklet.rows.size == questions.size
+  require every at, row in booklet.rows { booklets.means(row, marks[at], answers[row.question]) }
+
+  claim range_list(0, questions.size).count(at => earned(questions[at], answers[at]) > 0)
+    == right_by_rows(questions, booklet, marks)
+
+  positions = range_list(0, questions.size)
+  by_row = positions.map(at => is_right_in(questions, booklet, at, marks[at]))
+  by_question = positions.map(at => earned(questions[at], answers[at]) > 0)
+  booklets.count_in_either_order(booklet, by_row, by_question, questions.size)
+}
+
 // Two pupils who made the same choices get the same score, whichever booklets they had. They may
 // even differ on the withdrawn questions.
 pub proof fn same_choices_earn_the_same(

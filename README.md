@@ -69,9 +69,9 @@ Proved, for any contest once it's been read, and any lines of sheets:
   once. Its place is one more than the number of higher scores, and the best score is listed first.
 - A question's right, blank and double counts are true. Each wrong answer that was given comes once,
   with its true count, most popular first, and an accepted one never does.
-- Every mix-up that's flagged gains enough, and no booklet that gains enough is missed.
+- A sheet has a mix-up flag exactly when some booklet or one-row shift gains enough. Every such
+  booklet is listed, and so is the best shift, each with true figures. The default gain is as above.
 
-Only tested: reading the contest file, finding and undoing the
-best shift (against trying every one), repeated pupil numbers, the rates above, and printing the
+Only tested: reading the contest file, repeated pupil numbers, the rates above, and printing the
 report. That a booklet has each question and choice once, and that the points can be added up, is
 checked when the contest file is read.

@@ -10,9 +10,16 @@ import ./shifts { Shift }
 // How many more right answers make a fit "far better".
 pub type MinGain = Int where it >= 1
 
+spec fn counted_questions(questions: [Question]) -> Int {
+  questions.count(question => question is :scored(_, _))
+}
+
 // What luck can gain grows with the square root of the number of questions. This is the smallest
 // number whose square is at least 1.5 times the questions that count, and never less than 3.
 pub fn default_min_gain(questions: [Question]) -> MinGain {
+  claim result >= 3 and 2 * result * result >= 3 * counted_questions(questions)
+  claim result == 3 or 2 * (result - 1) * (result - 1) < 3 * counted_questions(questions)
+
   counted = questions.count(question => question is not :withdrawn)
   var gain = 3
   while 2 * gain * gain < 3 * counted { gain += 1 }
@@ -51,6 +58,18 @@ spec fn fit_if_undone(contest: Contest, sheet: Sheet, mixup: Mixup) -> Fit {
   }
 }
 
+// How many more answers would be right under this booklet than under the one that the sheet names.
+spec fn booklet_gain(contest: Contest, sheet: Sheet, booklet: Booklet) -> Int {
+  named = contest.booklets.get(sheet.booklet) else return 0
+  scoring.right_by_rows(contest.questions, booklet, sheet.marks)
+    - scoring.right_by_rows(contest.questions, named, sheet.marks)
+}
+
+spec fn shift_gain(contest: Contest, sheet: Sheet, dropped: Int, vacated: Int) -> Int {
+  named = contest.booklets.get(sheet.booklet) else return 0
+  shifts.gain_of(contest.questions, named, sheet.marks, dropped, vacated)
+}
+
 // Lists every booklet that fits far better, and the best shift if that does. The best fit is first.
 pub fn suspicions(contest: Contest, sheet: Sheet, min_gain: MinGain) -> List<Suspicion> {
   // A flag's figures are those of the sheet with that mix-up undone, and are far better.
@@ -68,11 +87,42 @@ pub fn suspicions(contest: Contest, sheet: Sheet, min_gain: MinGain) -> List<Sus
     }
   }
 
+  // If a shift fits far better, then one is listed that fits at least as well.
+  claim every dropped in 0..sheet.marks.size {
+    every vacated in 0..sheet.marks.size {
+      gain = shift_gain(contest, sheet, dropped, vacated)
+      gain < min_gain or any each in result {
+        each.mixup is :shift(shift)
+          and shift_gain(contest, sheet, shift.dropped, shift.vacated) >= gain
+      }
+    }
+  }
+
+  // So a sheet has no flag exactly when no booklet and no shift fits far better.
+  claim result.is_empty()
+    == ((every booklet in contest.booklets { booklet_gain(contest, sheet, booklet) < min_gain })
+      and every dropped in 0..sheet.marks.size {
+        every vacated in 0..sheet.marks.size {
+          shift_gain(contest, sheet, dropped, vacated) < min_gain
+        }
+      })
+
+  // Only one shift is listed, and the best fit is first.
+  claim result.count(each => each.mixup is :shift(_)) <= 1
+  claim every at in 1..result.size { result[at - 1].fit.right >= result[at].fit.right }
+
   named = contest.booklets[sheet.booklet]
   as_marked = fit_of(contest.questions, named, sheet.marks)
 
   var found = List<Suspicion>()
   for at, booklet in contest.booklets {
+    // This spares the prover a long search.
+    invariant every each in found {
+      each.mixup is :other_booklet(other)
+        and other < at
+        and each.fit == fit_of(contest.questions, contest.booklets[other], sheet.marks)
+    }
+
     fit = fit_of(contest.questions, booklet, sheet.marks)
     found.push(Suspicion { mixup: :other_booklet(at), fit })
   }

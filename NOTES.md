@@ -37,5 +37,6 @@ The spec is a short brief, so these were decided without the owner.
 - Fit is judged by right answers, not points. The default gain is the smallest whole number whose
   square is at least 1.5 times the questions that count, and is at least 3.
 - A flagged sheet lists every booklet that gains enough, and only the best shift. Between shifts
-  that gain the same, one that drops a blank row is preferred.
+  that gain the same, one that drops a blank row is preferred. The best fit is listed first, and
+  equal fits are in the contest file's order, with the shift last.
 - A shift is only tried in the booklet that the sheet names.

@@ -73,5 +73,6 @@ Proved, for any contest once it's been read, and any lines of sheets:
   booklet is listed, and so is the best shift, each with true figures. The default gain is as above.
 
 Only tested: reading the contest file, repeated pupil numbers, the rates above, and printing the
-report. That a booklet has each question and choice once, and that the points can be added up, is
-checked when the contest file is read.
+report, which is compared line by line with one worked out by hand, on drawn contests. That a booklet has
+each question and choice once, and that the points can be added up, is checked when the contest
+file is read.

@@ -1,6 +1,9 @@
 // These tests run the real main on a simulated machine.
+import random
 import server/scenarios { CommandResult, run_command, write_file }
 import ./fixtures { long_contest_text, small_contest_text }
+import ./model { SmallGain }
+import ./report_model
 
 fn with_tool(scene: fn()) {
   files: [(Str, [u8])] = [("contest", small_contest_text), ("long", long_contest_text)]
@@ -154,5 +157,57 @@ test "scores nothing if it can't use a file" with scenarios {
     expect run_command("none") == refusal("none: no such file or folder")
     expect run_command("contest none") == refusal("\"none\": no such file or folder")
     expect run_command("").exit_code == 2
+  })
+}
+
+// Runs the command on a drawn contest, checks all that it prints, and returns the report.
+fn check_drawn_contest(seed: Int, min_gain: SmallGain?) -> Text {
+  var rng = random.new(seed)
+  contest = model.draw_model(edit rng)
+  batch = report_model.draw_batch(edit rng, contest)
+  write_file("drawn", contest.file)
+  option = if min_gain is some(gain) { " --min-gain {gain}" } else { "" }
+  result = run_command("drawn{option}", input: batch.file)
+
+  report_model.expect_report(result.stdout, contest, batch, min_gain)
+  expect (result.exit_code, result.stderr) == match batch.refused.size {
+    0 => (0, "")
+    else => (1, "scorer: lines that couldn't be scored: {batch.refused.size}\n")
+  }
+
+  result.stdout
+}
+
+test "prints the report that marking by hand gives" (seed: Int, min_gain: SmallGain?)
+    with scenarios {
+  with_tool(() => { _ = check_drawn_contest(seed, min_gain) })
+}
+
+test "drawn contests reach each thing that a report can say" with scenarios {
+  with_tool(() => {
+    var reports = ""
+    for seed in 0..60 {
+      reports.add(check_drawn_contest(seed, SmallGain.of(seed % 5)))
+    }
+
+    phrases: List<Str> = [
+      "expected a pupil number",
+      "must be all digits",
+      "must be one of",
+      "but found",
+      "but must have",
+      " or ",
+      "  withdrawn",
+      "more popular than the key",
+      "Wrong pupil number?",
+      " more.",
+      "Wrong booklet code?",
+      "Skipped row",
+      "Forgot a blank",
+      "With row ",
+      "With rows ",
+      "None.",
+    ]
+    expect phrases.filter(phrase => not reports.contains(phrase)) == []
   })
 }

@@ -7,10 +7,20 @@ import ./sheets
 import ./standings
 
 // A contest's file, and for each booklet and row, the printed letters that are right and their
-// points.
-data Model { file: Text, keys: List<List<(Text, Int)>> }
+// points. `master` has the same for each master question, where a withdrawn one has no letters.
+// `rows` has each booklet's rows, as a question's position and its master letters in printed order.
+pub data Model {
+  file: Text,
+  choices: Int,
+  master: List<(Text, Int)>,
+  keys: List<List<(Text, Int)>>,
+  rows: List<List<(Int, Text)>>,
+}
 
-const letters: Str = "ABCD"
+pub const letters: Str = "ABCDEFGHIJKLMNOPQRSTUVWXYZ"
+
+// No code is its own position, so mistaking one for the other would show.
+pub const codes: List<Text> = ["Red", "0", "k1"]
 
 fn shuffled(edit rng: random.Rng, size: Size) -> List<Int> {
   var order = List.filled_by(size, at => at)
@@ -18,9 +28,9 @@ fn shuffled(edit rng: random.Rng, size: Size) -> List<Int> {
   order
 }
 
-fn draw_model(edit rng: random.Rng) -> Model {
+pub fn draw_model(edit rng: random.Rng) -> Model {
   size = 1 + rng.below(12)
-  choices = 2 + rng.below(3)
+  choices = if rng.chance(0.1) { 26 } else { 2 + rng.below(4) }
   var file = "choices {choices}\n", master = List<(Text, Int)>()
   for number in 1..=size {
     var accepted = ""
@@ -33,10 +43,10 @@ fn draw_model(edit rng: random.Rng) -> Model {
     master.push((accepted, points))
   }
 
-  var keys = List<List<(Text, Int)>>()
-  for booklet in 0..3 {
-    file.add("booklet {booklet}\n")
-    var key = List<(Text, Int)>()
+  var keys = List<List<(Text, Int)>>(), rows = List<List<(Int, Text)>>()
+  for code in codes {
+    file.add("booklet {code}\n")
+    var key = List<(Text, Int)>(), printed_rows = List<(Int, Text)>()
     for row, question in shuffled(edit rng, size) {
       (accepted, points) = master[question]
       var order = "", right = ""
@@ -47,16 +57,18 @@ fn draw_model(edit rng: random.Rng) -> Model {
 
       file.add("row {row + 1} {question + 1} {order}\n")
       key.push((right, points))
+      printed_rows.push((question, order))
     }
 
     keys.push(key)
+    rows.push(printed_rows)
   }
 
-  Model { file, keys }
+  Model { file, choices, master, keys, rows }
 }
 
 // Returns how many are right, and the score.
-fn mark_by_hand(key: [(Text, Int)], answers: Str) -> (Int, Int) {
+pub fn mark_by_hand(key: [(Text, Int)], answers: Str) -> (Int, Int) {
   var right = 0, score = 0
   for row, (accepted, points) in key {
     if accepted.contains(answers[row..row + 1]) {
@@ -68,16 +80,18 @@ fn mark_by_hand(key: [(Text, Int)], answers: Str) -> (Int, Int) {
   (right, score)
 }
 
-fn move_by_hand(answers: Str, dropped: Size, vacated: Size) -> Text {
+pub fn move_by_hand(answers: Str, dropped: Size, vacated: Size) -> Text {
   rest = answers[..dropped] + answers[dropped + 1..]
   "{rest[..vacated]}.{rest[vacated..]}"
 }
 
-// Mostly right for this key, and sometimes shifted.
-fn draw_answers(edit rng: random.Rng, key: [(Text, Int)]) -> Text {
+// Mostly right for this booklet, and sometimes shifted.
+pub fn draw_answers(edit rng: random.Rng, model: Model, booklet: Size) -> Text {
+  key = model.keys[booklet]
+  any_mark = letters[..model.choices] + ".*"
   var answers = ""
   for (accepted, _) in key {
-    options: Str = if accepted != "" and rng.chance(0.7) { accepted } else { "AB.*" }
+    options: Str = if accepted != "" and rng.chance(0.7) { accepted } else { any_mark }
     at = rng.below(options.size)
     answers.add(options[at..at + 1])
   }
@@ -86,7 +100,7 @@ fn draw_answers(edit rng: random.Rng, key: [(Text, Int)]) -> Text {
   move_by_hand(answers, rng.below(key.size), rng.below(key.size))
 }
 
-type SmallGain = Int where 1 <= it <= 4
+pub type SmallGain = Int where 1 <= it <= 4
 
 test "agrees with marking by hand" (seed: Int, min_gain: SmallGain) {
   var rng = random.new(seed)
@@ -94,8 +108,8 @@ test "agrees with marking by hand" (seed: Int, min_gain: SmallGain) {
   var lines = "", drawn = List<(Int, Text)>()
   for pupil in 0..6 {
     code = rng.below(3)
-    answers = draw_answers(edit rng, model.keys[rng.below(3)])
-    lines.add("{pupil} {code} {answers}\n")
+    answers = draw_answers(edit rng, model, rng.below(3))
+    lines.add("{pupil} {codes[code]} {answers}\n")
     drawn.push((code, answers))
   }
 

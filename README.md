@@ -59,6 +59,8 @@ or a slip near the end leaves too little to go on, and a sheet with two mix-ups 
 
 ## What's proved, and what's tested
 Proved, for any contest once it's been read, and any lines of sheets:
+- A contest is only accepted if its codes differ, each booklet has every question and choice once,
+  and each question that counts has an answer that can be given.
 - A sheet has the pupil, booklet and marks that its line spells. Such a line is always scored, and
   the problem that's found with any other line is one that it really has.
 - The same choices earn the same score in every booklet.
@@ -73,6 +75,5 @@ Proved, for any contest once it's been read, and any lines of sheets:
   booklet is listed, and so is the best shift, each with true figures. The default gain is as above.
 
 Only tested: reading the contest file, repeated pupil numbers, the rates above, and printing the
-report, which is compared line by line with one worked out by hand, on drawn contests. That a booklet has
-each question and choice once, and that the points can be added up, is checked when the contest
-file is read.
+report, which is compared line by line with one worked out by hand, on drawn contests. That the points can
+be added up is checked when the contest file is read.

@@ -11,6 +11,38 @@ pub type Contest {
 }
   claim every booklet in @booklets { booklet.rows.size == @questions.size }
 
+  // Every row prints each choice once, so any answer can be given in any booklet.
+  claim every booklet in @booklets {
+    every row in booklet.rows { has_each_choice_once(row.choices, @choice_count) }
+  }
+
+  // A question that counts can be answered rightly.
+  claim every question in @questions { can_be_answered(question, @choice_count) }
+
+  // A code names just one booklet.
+  claim every later in 0..@booklets.size {
+    every earlier in 0..later {
+      not @booklets[earlier].code.equals_no_case_ascii(@booklets[later].code)
+    }
+  }
+
+spec fn has_each_choice_once(choices: [Choice], choice_count: Int) -> Bool {
+  choices.size == choice_count
+    and are_different_choices(choices, choice_count)
+    and every choice in 0..choice_count {
+      any printed in choices { printed == choice }
+    }
+}
+
+spec fn are_different_choices(choices: [Choice], choice_count: Int) -> Bool {
+  choices.all_distinct(choice => choice) and every choice in choices { choice < choice_count }
+}
+
+spec fn can_be_answered(question: Question, choice_count: Int) -> Bool {
+  :scored(accepted, _) = question else return true
+  accepted.size > 0 and are_different_choices(accepted, choice_count)
+}
+
 pub fn Contest.find_booklet(self, code: Str) -> Size? {
   claim match result {
     some(at) => at < @booklets.size and @booklets[at].code.equals_no_case_ascii(code)
@@ -27,6 +59,7 @@ pub data Mistake { line: Int?, message: Text }
 
 // A line that isn't empty, without its comment.
 type Line { number: Int, words: List<Text> }
+  claim every word in @words { word.size > 0 }
 
 fn Line.mistake(self, take message: Text) -> Mistake { Mistake { line: @number, message } }
 
@@ -73,6 +106,10 @@ fn parse_choice_count(line: Line) -> ChoiceCount {
 }
 
 fn parse_questions(edit lines: Deque<Line>, choice_count: ChoiceCount) -> List<Question> {
+  claim if succeeds {
+    every question in result { can_be_answered(question, choice_count) }
+  }
+
   var questions = List<Question>(), top_score = 0
   loop {
     line = next_line(edit lines, "question")
@@ -87,6 +124,8 @@ fn parse_questions(edit lines: Deque<Line>, choice_count: ChoiceCount) -> List<Q
 }
 
 fn parse_question(line: Line, number: Int, choice_count: ChoiceCount) -> Question {
+  claim if succeeds { can_be_answered(result, choice_count) }
+
   if not (3 <= line.words.size <= 4) or line.words[1].to_int() != number {
     fail line.mistake("expected 'question {number} ANSWERS' or 'question {number} ANSWERS POINTS'")
   }
@@ -109,6 +148,10 @@ fn parse_points(digits: Str) -> Points? { Points.of(try digits.to_int()) }
 
 // Returns none if a letter isn't a choice or is repeated.
 fn parse_choices(letters: Str, choice_count: ChoiceCount) -> List<Choice>? {
+  claim if result is some(choices) {
+    are_different_choices(choices, choice_count) and (letters.is_empty() or choices.size > 0)
+  }
+
   var choices = List<Choice>()
   for letter in letters.chars {
     choice = try marks.parse_choice(letter, choice_count)
@@ -138,6 +181,8 @@ fn Contest.add_booklet(edit self, edit lines: Deque<Line>) {
 }
 
 fn Contest.parse_row(self, line: Line, earlier: [Row]) -> Row {
+  claim if succeeds { has_each_choice_once(result.choices, @choice_count) }
+
   number = earlier.size + 1
   if line.words.size != 4 or line.words[1].to_int() != number {
     fail line.mistake("expected 'row {number} QUESTION CHOICES'")
@@ -151,6 +196,7 @@ fn Contest.parse_row(self, line: Line, earlier: [Row]) -> Row {
 
   if parse_choices(line.words[3], @choice_count) is some(choices)
       and choices.size == @choice_count {
+    proof pigeonhole_in_range(choices, choice => choice, 0, @choice_count)
     return Row { question, choices }
   }
 

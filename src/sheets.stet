@@ -1,5 +1,7 @@
 // The sheets file, which has a line such as `104 Red BD.A*C` for each answer sheet.
 
+part proofs/pupils
+
 import ./contests { Contest }
 import ./marks { ChoiceCount, Mark }
 
@@ -172,8 +174,29 @@ pub fn Sheet.pupil_key(self) -> PupilKey {
   (digits.size, digits)
 }
 
+// Keys are equal, and are in order, just as the numbers are.
+pub proof fn keys_compare_as_numbers(a: Sheet, b: Sheet) {
+  require is_all_digits(a.pupil), is_all_digits(b.pupil)
+  claim (a.pupil_key() < b.pupil_key()) == (number_of(a.pupil) < number_of(b.pupil))
+  claim (a.pupil_key() == b.pupil_key()) == (number_of(a.pupil) == number_of(b.pupil))
+
+  start_a = a.pupil.bytes.skip(0, "0")
+  start_b = b.pupil.bytes.skip(0, "0")
+  zeros_add_nothing(a.pupil, start_a)
+  zeros_add_nothing(b.pupil, start_b)
+  digits_compare(a.pupil.bytes[start_a..], b.pupil.bytes[start_b..])
+  digits_compare(b.pupil.bytes[start_b..], a.pupil.bytes[start_a..])
+}
+
+pub spec fn number_of(digits: [u8]) -> Int { value_of_digits(digits, 10) }
+
 // Returns each pupil's lines, in order.
 pub fn lines_by_pupil(sheets: [Sheet]) -> Map<PupilKey, List<Int>> {
+  claim every key: PupilKey {
+    (result.get(key) else [])
+      == sheets.filter(sheet => sheet.pupil_key() == key).map(sheet => sheet.line)
+  }
+
   var lines = Map<PupilKey, List<Int>>()
   for sheet in sheets { lines.get_or_insert(sheet.pupil_key(), []).push(sheet.line) }
   lines

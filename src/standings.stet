@@ -25,6 +25,30 @@ pub spec fn is_scored_as_marked(contest: Contest, scored: Scored) -> Bool {
     }
 }
 
+// Two scored sheets that show the same choices have the same score, whichever booklets they name.
+pub proof fn same_choices_tie(contest: Contest, choices: [Mark], a: Scored, b: Scored) {
+  require is_scored_as_marked(contest, a), is_scored_as_marked(contest, b)
+  require sheet_shows(contest, a.sheet, choices), sheet_shows(contest, b.sheet, choices)
+  claim a.score == b.score
+
+  scores_what_was_chosen(contest, choices, a)
+  scores_what_was_chosen(contest, choices, b)
+}
+
+proof fn scores_what_was_chosen(contest: Contest, choices: [Mark], scored: Scored) {
+  require is_scored_as_marked(contest, scored), sheet_shows(contest, scored.sheet, choices)
+  claim scored.score == scoring.total_earned(contest.questions, choices)
+
+  prove every at, question in contest.questions {
+    scoring.earned(question, scored.answers[at]) == scoring.earned(question, choices[at])
+  }
+}
+
+pub spec fn sheet_shows(contest: Contest, sheet: Sheet, choices: [Mark]) -> Bool {
+  contest.booklets.get(sheet.booklet) is some(booklet)
+    and scoring.shows_choices(booklet, sheet.marks, contest.questions, choices)
+}
+
 fn score_sheet(contest: Contest, sheet: Sheet) -> Scored {
   claim result.sheet == sheet and is_scored_as_marked(contest, result)
 

@@ -1,3 +1,5 @@
+import random
+
 const sample_lines: List<Text> = [
   "choices 3",
   "question 1 B",
@@ -22,6 +24,48 @@ test "reads the key and the booklets" {
     Row { question: 0, choices: [1, 2, 0] },
     Row { question: 1, choices: [2, 1, 0] },
   ]
+}
+
+fn shuffled_choices(edit rng: random.Rng, choice_count: ChoiceCount) -> List<Choice> {
+  var choices = List<Choice>()
+  for choice in 0..choice_count { choices.push(choice) }
+  rng.shuffle(edit choices)
+  choices
+}
+
+fn spelled(choices: [Choice]) -> Text {
+  choices.map(choice => "ABCDEFGHIJKLMNOPQRSTUVWXYZ"[choice..choice + 1]).join("")
+}
+
+// The proofs start from the contest that was read, so this checks that it's the one in the file.
+test "a drawn contest reads back as it was written" (seed: Int, choice_count: ChoiceCount) {
+  var rng = random.new(seed), file = "choices {choice_count}\n", questions = List<Question>()
+  for number in 1..=1 + rng.below(40) {
+    accepted = copy shuffled_choices(edit rng, choice_count)[..rng.below(choice_count + 1)]
+    points = if rng.chance(0.3) { 1 } else { 1 + rng.below(1000) }
+    answers = if accepted.is_empty() { "withdrawn" } else { spelled(accepted) }
+    file.add("question {number} {answers}{if points == 1 { "" } else { " {points}" }}\n")
+    questions.push(if accepted.is_empty() { :withdrawn } else { :scored(accepted, points) })
+  }
+
+  var written = List<(Text, List<Row>)>(), order = List<Size>()
+  for question in 0..questions.size { order.push(question) }
+  for number in 0..=rng.below(12) {
+    rng.shuffle(edit order)
+    rows =
+      order.map(question => Row { question, choices: shuffled_choices(edit rng, choice_count) })
+    file.add("booklet Form{number}\n")
+    for at, row in rows {
+      file.add("row {at + 1} {row.question + 1} {spelled(row.choices)}\n")
+    }
+
+    written.push(("Form{number}", rows))
+  }
+
+  contest = parse(file)
+  expect contest.choice_count == choice_count
+  expect contest.questions == questions
+  expect contest.booklets.map(booklet => (copy booklet.code, copy booklet.rows)) == written
 }
 
 // Returns what's wrong with the sample once one of its lines has been replaced.

@@ -143,6 +143,35 @@ test "lists the lines that it can't score, and scores the rest" with scenarios {
   })
 }
 
+test "exits with 1 if no line can be scored" with scenarios {
+  with_tool(() => {
+    expect run_command("contest", input: "1\tRed\tBAD\n") == CommandResult {
+      exit_code: 1,
+      stdout: """
+        0 sheets scored, 1 not scored. 4 questions, 1 withdrawn. Full marks: 12.
+
+        NOT SCORED
+        Line 1: 1 Red BAD
+          expected 4 answers, but found 3
+
+        """,
+      stderr: "scorer: lines that couldn't be scored: 1\n",
+    }
+  })
+}
+
+// A terminal could act on one, and hide or redraw a score.
+test "no control character gets from a booklet code or a mark to the report" with scenarios {
+  with_tool(() => {
+    write_file("odd", long_contest_text.replace("Blue", "\u{1b}c"))
+    input = "1 Red ACACBDBD\n2 \u{1b}c ABCDABCD\n3 Green ABCDABCD\n4 Red ABCDABC\u{1b}\n"
+    report = run_command("odd", input: input).stdout
+    expect not report.contains("\u{1b}")
+    expect report.contains("Under \u{fffd}c it would") and report.contains("booklet \u{fffd}c) has")
+    expect report.contains("one of Red, \u{fffd}c\n") and report.contains("row 8 has '\u{fffd}'")
+  })
+}
+
 fn refusal(message: Str) -> CommandResult {
   CommandResult { exit_code: 2, stderr: "scorer: {message}\n" }
 }

@@ -1,7 +1,19 @@
 #!/bin/sh
 # The spec sets no limits, so this tries far more pupils, and then far more questions, than a math
-# circle would have.
+# circle would have. Each pupil's score and place are compared with ones that awk works out.
 set -eu
+
+# Prints each sheet's pupil, booklet and score. Every question has one answer, for one point.
+mark_by_hand() {
+  awk '$1 == "question" { master[$2] = $3 }
+    $1 == "booklet" { code = $2 }
+    $1 == "row" { key[code, $2] = substr("ABCDE", index($4, master[$3]), 1) }
+    FILENAME == "sheets" {
+      score = 0
+      for (r = length($3); r > 0; r--) score += substr($3, r, 1) == key[$2, r]
+      print $1, $2, score
+    }' contest sheets
+}
 
 try_size() {
   awk -v questions="$2" 'BEGIN {
@@ -25,6 +37,11 @@ try_size() {
   "$PROGRAM" contest sheets > out
   echo "$1 sheets of $2 questions took $(( $(date +%s) - start )) s"
   head -n 1 out | tr -d , | grep -q "^$1 sheets scored 0 not scored"
+
+  mark_by_hand | sort -k3,3nr -k1,1n |
+    awk 'NR == 1 || $3 != above { place = NR; above = $3 } { print place, $0 }' > expected
+  awk '/^Place/ { on = 1; next } on && NF == 0 { exit } on { print $1, $2, $3, $4 }' out > printed
+  cmp expected printed
 }
 
 try_size 100000 30

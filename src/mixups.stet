@@ -127,6 +127,11 @@ pub fn suspicions(contest: Contest, sheet: Sheet, min_gain: MinGain) -> List<Sus
     found.push(Suspicion { mixup: :other_booklet(at), fit })
   }
 
+  // Each booklet's fit is in the list, so one that gains enough is kept.
+  prove every at, booklet in contest.booklets {
+    found[at].fit.right - as_marked.right == booklet_gain(contest, sheet, booklet)
+  }
+
   if shifts.best_shift(contest.questions, named, sheet.marks) is some(shift) {
     fit = fit_of(contest.questions, named, shift.undo(sheet.marks))
     found.push(Suspicion { mixup: :shift(shift), fit })

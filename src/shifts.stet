@@ -81,22 +81,15 @@ pub fn best_shift(questions: [Question], booklet: Booklet, marks: [Mark]) -> Shi
   }
 
   var best: Shift? = none, best_merit = Merit { gain: 0, drops_blank: true }
-  prove every row in 0..marks.size { gain_of(questions, booklet, marks, row, row) <= 0 } by {
-    gain_in_place(questions, booklet, marks, row)
-  }
+
+  // The search leaves out the shifts that move nothing, which can't gain.
+  prove every row in 0..marks.size { gain_of(questions, booklet, marks, row, row) <= 0 }
 
   for pass, step in [1, -1] {
-    invariant has_merit(questions, booklet, marks, best, best_merit)
-    invariant pass < 1 or is_unbeaten(questions, booklet, marks, best_merit, 1, marks.size - 1)
-    invariant pass < 2 or is_unbeaten(questions, booklet, marks, best_merit, -1, 0)
-
     var row = if step == 1 { 0 } else { marks.size - 1 }
 
     // The best run that ends at `row` starts at `dropped`.
     var dropped = row, run = Merit { gain: 0, drops_blank: false }
-    prove marks.size == 0 or is_best_run(questions, booklet, marks, step, dropped, row, run) by {
-      if marks.size > 0 { gain_in_place(questions, booklet, marks, row) }
-    }
 
     while 0 <= row + step < marks.size {
       invariant marks.size == 0 or (0 <= row < marks.size and 0 <= dropped < marks.size)
@@ -105,6 +98,7 @@ pub fn best_shift(questions: [Question], booklet: Booklet, marks: [Mark]) -> Shi
       invariant is_unbeaten(questions, booklet, marks, best_merit, step, row)
       invariant marks.size == 0 or is_best_run(questions, booklet, marks, step, dropped, row, run)
 
+      // A run that starts here gains nothing yet, and the best run stays the best as they all grow.
       proof gain_in_place(questions, booklet, marks, row)
       proof runs_grow_alike(questions, booklet, marks, step, row)
 

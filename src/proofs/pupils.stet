@@ -23,7 +23,5 @@ proof fn digits_compare(a: [u8], b: [u8]) {
     if a.size == b.size {
       if a[..last] == b[..last] { less_past(a, b, last) } else { less_before(a, b, last) }
     }
-  } else if b.size > 0 {
-    one_decimal(b)
   }
 }

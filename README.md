@@ -58,22 +58,33 @@ at most 1% of pupils who get half right are flagged, and at most 12% of pure gue
 or a slip near the end leaves too little to go on, and a sheet with two mix-ups may be missed.
 
 ## What's proved, and what's tested
-Proved, for any contest once it's been read, and any lines of sheets:
-- A contest is only accepted if its codes differ, each booklet has every question and choice once,
-  and each question that counts has an answer that can be given.
-- A sheet has the pupil, booklet and marks that its line spells. Such a line is always scored, and
-  the problem that's found with any other line is one that it really has.
-- The same choices earn the same score in every booklet.
+Proved, for any contest that has been read, and any lines of sheets:
+- In the contest, the booklet codes differ, each booklet has every question and every choice once,
+  and each question that counts has an accepted answer among its choices.
+- Every line that isn't empty is kept once, as a sheet or as not scored. A sheet has the pupil,
+  booklet and marks that its line spells. A line is only refused for a problem that it really has,
+  and one that spells a sheet has none.
+- Each mark goes to its own question, where a blank stays a blank and a double mark a double mark.
 - Each score is the sum of the points for the accepted answers, as marked, in the booklet that the
   sheet names. So no flag changes it, and a withdrawn question, a blank or a double mark earns 0.
-- Each mark goes to its own question, where a blank stays a blank and a double mark a double mark.
-- Every line that isn't empty is kept once, as a sheet or as not scored, and every sheet is ranked
-  once. Its place is one more than the number of higher scores, and the best score is listed first.
-- A question's right, blank and double counts are true. Each wrong answer that was given comes once,
-  with its true count, most popular first, and an accepted one never does.
-- A sheet has a mix-up flag exactly when some booklet or one-row shift gains enough. Every such
-  booklet is listed, and so is the best shift, each with true figures. The default gain is as above.
+- The same choices earn the same score in every booklet.
+- Every sheet is ranked once, and its place is one more than the number of higher scores. The best
+  score comes first, and ties go by pupil number.
+- Pupil numbers compare by value, however long they are, and all of a pupil's lines are found.
+- A question's tally has the true right, blank and double counts of the answers that it's given.
+  Each wrong answer comes once, with its true count, most popular first, and no accepted one does.
+- A mix-up is found exactly when some booklet or one-row shift gains enough. Every such booklet is
+  found, and so is the best such shift, each with its true figures. The default gain follows the
+  formula in NOTES.md.
 
-Only tested: reading the contest file, repeated pupil numbers, the rates above, and printing the
-report, which is compared line by line with one worked out by hand, on drawn contests. That the points can
-be added up is checked when the contest file is read.
+The proofs start after the files are read, and stop before the report is put together. They don't
+say that the program never crashes. These are only tested:
+- That the contest is the one in its file, and that a good file is accepted. Drawn contests are
+  written out and read back, and damaged ones are tried.
+- That the report has each score, count, flag and row number beside the right pupil or question,
+  including the flags for repeated pupil numbers. On drawn contests of up to 12 questions and 13
+  lines, the command's whole report is compared with one that's worked out separately. Scores and
+  places are also compared for 100,000 sheets, and for 5,000 questions.
+- The options, the exit codes, the layout of the tables, and the rates under Flags.
+
+That the points can be added up is checked when the contest file is read.

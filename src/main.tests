@@ -46,6 +46,16 @@ test "prints the report for a file or for standard input" with scenarios {
   })
 }
 
+// Windows programs often begin a file with a byte order mark, which `cat` leaves where it is.
+test "scores the sheets of Windows files that were joined" with scenarios {
+  with_tool(() => {
+    first_room = "\u{feff}12 Red BA.D\r\n"
+    second_room = "\u{feff}7 Blue AB*D\r\n\r\n030 blue .*AA\r\n"
+    expect run_command("contest", input: first_room + second_room)
+      == CommandResult { stdout: three_sheets_report }
+  })
+}
+
 test "counts a wrong answer together across booklets" with scenarios {
   with_tool(() => {
     result = run_command("contest", input: "1 Red C...\n2 Blue .A..\n3 Blue .D..\n4 Red B...")

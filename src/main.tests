@@ -222,6 +222,35 @@ test "prints the report that marking by hand gives" (seed: Int, min_gain: SmallG
   with_tool(() => { _ = check_drawn_contest(seed, min_gain) })
 }
 
+// Cuts the text into files at some of its line ends, saves each as some editor would, and joins
+// them again. A file may have no lines.
+fn saved_in_parts(edit rng: random.Rng, text: Str) -> Text {
+  var joined = "", line_end = "\n"
+  for line in text.lines() {
+    while rng.chance(0.3) {
+      if rng.chance(0.5) { joined.add("\u{feff}") }
+      line_end = if rng.chance(0.5) { "\r\n" } else { "\n" }
+    }
+
+    joined.add(line + line_end)
+  }
+
+  joined
+}
+
+test "how the files were saved and joined makes no difference" (seed: Int) with scenarios {
+  with_tool(() => {
+    var rng = random.new(seed)
+    contest = model.draw_model(edit rng)
+    batch = report_model.draw_batch(edit rng, contest)
+    write_file("whole", contest.file)
+    write_file("joined", saved_in_parts(edit rng, contest.file))
+    expected = run_command("whole", input: batch.file)
+    expect run_command("joined", input: batch.file) == expected
+    expect run_command("whole", input: saved_in_parts(edit rng, batch.file)) == expected
+  })
+}
+
 test "drawn contests reach each thing that a report can say" with scenarios {
   with_tool(() => {
     var reports = ""

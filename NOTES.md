@@ -27,7 +27,9 @@ The spec is a short brief, so these were decided without the owner.
 - A space is never a blank, and a line of the wrong length is never padded or cut. It isn't scored.
 - A sheet with an unknown booklet code, or a letter beyond the choices, isn't scored.
 - The sheets file has no comments, so that a stray `#` can't hide a sheet.
-- Both files are UTF-8. Only the letters A to Z in a booklet code match in either case.
+- Both files are UTF-8, with lines that end in LF or CR LF. A byte order mark at the start of any
+  line is ignored, so files can be joined.
+- Only the letters A to Z in a booklet code match in either case.
 - Every question has the same number of choices, from 2 to 26. Points are 1 or more.
 - A withdrawn question's line may keep its points, which are ignored.
 - A double mark earns nothing, even where several answers are accepted.

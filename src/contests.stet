@@ -3,6 +3,7 @@
 import ./booklets { Booklet, Row }
 import ./marks { Choice, ChoiceCount }
 import ./scoring { Points, Question }
+import ./text_files
 
 pub type Contest {
   pub readonly choice_count: ChoiceCount,
@@ -77,7 +78,7 @@ pub fn parse(text: Str) -> Contest {
 
 fn split_lines(text: Str) -> Deque<Line> {
   var lines = Deque<Line>()
-  for at, line in text.lines() {
+  for at, line in text_files.lines(text) {
     (content, _) = line.cut('#')
     words: List<Text> = content.words().map(word => copy word)
     if not words.is_empty() { lines.push_back(Line { number: at + 1, words }) }

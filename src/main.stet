@@ -7,6 +7,7 @@ import ./contests { Contest }
 import ./mixups { MinGain }
 import ./report
 import ./sheets
+import ./text_files
 
 // Scores a contest's answer sheets. SHEETS has a line such as "104 Red BD.A*C" for each sheet,
 // where . is a blank and * is a double mark. Without SHEETS, it reads standard input.
@@ -48,7 +49,7 @@ fn main() -> u8 {
   }
 
   text = read_sheets(options.sheets) catch e { return io.report(bad_input, "scorer: {e}") }
-  batch = sheets.parse_lines(contest, text.lines())
+  batch = sheets.parse_lines(contest, text_files.lines(text))
   min_gain = options.min_gain else mixups.default_min_gain(contest.questions)
 
   io.write_stdout(report.render(contest, batch, min_gain)) catch e {

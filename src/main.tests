@@ -122,6 +122,20 @@ test "sheets with the same pupil number are all scored and flagged" with scenari
   })
 }
 
+test "a stuck key in one pupil number doesn't spoil the other results" with scenarios {
+  with_tool(() => {
+    stuck = "1".repeat(200)
+    expect run_command("contest", input: "{three_sheets}{stuck} Red B...\n").stdout.contains("""
+      Place  Pupil  Booklet  Score  Right  Blank  Double  In master order
+          1      7  Blue        12      3      0       1  BC*D
+          1     12  Red         12      3      1       0  BA.D
+      3  {stuck}  Red  3  1  3  0  B...
+          4    030  Blue         0      0      1       1  *BB.
+
+      """)
+  })
+}
+
 test "with no sheets, there's only a summary" with scenarios {
   with_tool(() => {
     expect run_command("contest") == CommandResult {

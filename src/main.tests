@@ -265,6 +265,29 @@ test "how the files were saved and joined makes no difference" (seed: Int) with 
   })
 }
 
+// Puts `size` nines before some of the pupil numbers, and perhaps before a booklet's code. Returns
+// the report, with each such run of nines cut to one character.
+fn report_with_long_words(seed: Int, size: Size) -> Text {
+  var rng = random.new(seed), input = ""
+  contest = model.draw_model(edit rng)
+  batch = report_model.draw_batch(edit rng, contest)
+  nines = "9".repeat(size)
+  for line in batch.file.lines() {
+    if rng.chance(0.3) { input.add(nines) }
+    input.add("{line}\n")
+  }
+
+  code: Text = if rng.chance(0.5) { "{nines}k1" } else { "k1" }
+  write_file("drawn", contest.file.replace("k1", code))
+  run_command("drawn", input: input.replace("k1", code)).stdout.replace(nines, "~")
+}
+
+test "a long word only takes room where it's printed" (seed: Int) with scenarios {
+  with_tool(() => {
+    expect report_with_long_words(seed, 100) == report_with_long_words(seed, 200)
+  })
+}
+
 test "drawn contests reach each thing that a report can say" with scenarios {
   with_tool(() => {
     var reports = ""

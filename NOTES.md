@@ -24,6 +24,8 @@ The spec is a short brief, so these were decided without the owner.
 ## Other rules
 - A tie uses up the next places, as in 1, 2, 2, 4, and is listed by pupil number.
 - A pupil number is all digits. It's printed as written, and 007 is the same pupil as 7.
+- A result whose pupil number or booklet code has over 30 characters is printed in full, but isn't
+  lined up with the others.
 - A space is never a blank, and a line of the wrong length is never padded or cut. It isn't scored.
 - A sheet with an unknown booklet code, or a letter beyond the choices, isn't scored.
 - The sheets file has no comments, so that a stray `#` can't hide a sheet.

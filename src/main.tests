@@ -136,6 +136,15 @@ test "a stuck key in one pupil number doesn't spoil the other results" with scen
   })
 }
 
+test "a pupil number of up to 30 digits is lined up" with scenarios {
+  with_tool(() => {
+    expect run_command("contest", input: "{"1".repeat(30)} Red B...").stdout
+      .contains("Place  {"Pupil".pad_start(30)}  Booklet")
+    expect run_command("contest", input: "{"1".repeat(31)} Red B...").stdout
+      .contains("Place  Pupil  Booklet")
+  })
+}
+
 test "with no sheets, there's only a summary" with scenarios {
   with_tool(() => {
     expect run_command("contest") == CommandResult {

@@ -49,27 +49,44 @@ fn not_scored(contest: Contest, rejected: [Rejected]) -> Text {
 // The input may hold characters that a terminal would act on.
 fn safe_line(line: Str) -> Text { printf.replace_control_chars(line) + "\n" }
 
+// A pupil number or a booklet code that's longer than this doesn't widen its column, since every
+// other row would be padded to match.
+const max_aligned_chars = 30
+
 // `flags` has the reasons to check each sheet in `ranked`.
 fn results(contest: Contest, ranked: [Standing], flags: [List<Text>]) -> Text {
   var rows: List<List<Text>> = [
     ["Place", "Pupil", "Booklet", "Score", "Right", "Blank", "Double", "In master order"],
   ]
+
+  // An overlong row is laid out by itself, while an empty one keeps its position in the table.
+  var overlong = Map<Int, Text>()
   for at, standing in ranked {
     scored = standing.scored
-    rows.push([
+    code = contest.booklets[scored.sheet.booklet].code
+    row: List<Text> = [
       "{standing.place}",
       scored.sheet.pupil,
-      contest.booklets[scored.sheet.booklet].code,
+      code,
       "{scored.score}",
       "{scoring.count_right(contest.questions, scored.answers)}",
       "{scored.answers.count(answer => answer is :blank)}",
       "{scored.answers.count(answer => answer is :double)}",
       marks.marks_text(scored.answers),
       if flags[at].is_empty() { "" } else { "check" },
-    ])
+    ]
+    if max(scored.sheet.pupil.char_count(), code.char_count()) > max_aligned_chars {
+      overlong[rows.size] = unicode.format_table([row], [])
+      rows.push([])
+    } else {
+      rows.push(row)
+    }
   }
 
-  "RESULTS\n" + unicode.format_table(rows, [:right, :right, :left, :right, :right, :right, :right])
+  aligned = unicode.format_table(rows, [:right, :right, :left, :right, :right, :right, :right])
+  var text = "RESULTS\n"
+  for at, line in aligned.lines() { text.add(overlong.get(at) else "{line}\n") }
+  text
 }
 
 fn wrong_answers(contest: Contest, ranked: [Standing]) -> Text {

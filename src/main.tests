@@ -222,6 +222,22 @@ test "scores nothing if it can't use a file" with scenarios {
   })
 }
 
+test "a mistake in the contest file is told in full, and safely" with scenarios {
+  with_tool(() => {
+    code = "Red".repeat(100)
+    write_file("bad", "choices 4\nquestion 1 A\nbooklet {code}\u{1b}\n")
+    expect run_command("bad") == refusal("bad: line 3: booklet {code}\\x1b needs 1 row, but has 0")
+  })
+}
+
+test "refuses a contest file that isn't UTF-8, even in a comment" with scenarios {
+  with_tool(() => {
+    bad_byte: [u8] = [0xe9]
+    write_file("bad", concat(["# caf", bad_byte, "\n", small_contest_text]))
+    expect run_command("bad") == refusal("bad: it isn't UTF-8 text")
+  })
+}
+
 // Runs the command on a drawn contest, checks all that it prints, and returns the report.
 fn check_drawn_contest(seed: Int, min_gain: SmallGain?) -> Text {
   var rng = random.new(seed)

@@ -1,6 +1,6 @@
 // A booklet's shuffle of the questions and choices, and how to undo it.
 
-import ./marks { Choice, Mark }
+import ./marks { Choice, Mark, is_offered }
 
 // One question as a booklet prints it. `question` is its position in the master order, and
 // `choices` has the master choices that are printed as A, B, C and so on.
@@ -8,6 +8,8 @@ pub data Row { question: Size, choices: List<Choice> }
 
 // Translates a mark in this row to the master lettering.
 pub fn Row.to_master(self, mark: Mark) -> Mark {
+  proved require is_offered(mark, @choices.size)
+
   if mark is :chose(printed) { :chose(@choices[printed]) } else { mark }
 }
 
@@ -18,10 +20,29 @@ pub type Booklet { pub readonly code: Text, pub readonly rows: List<Row>, row_of
   claim every question, row in @row_of { row < @rows.size and @rows[row].question == question }
   claim every at, row in @rows { row.question < @rows.size and @row_of[row.question] == at }
 
+// True if the rows are different questions, out of the first `question_count`.
+pub spec fn are_different_questions(rows: [Row], question_count: Int) -> Bool {
+  rows.all_distinct(row => row.question) and every row in rows { row.question < question_count }
+}
+
 // Returns none unless the rows have each question exactly once.
 pub fn Booklet.of(code: Str, take rows: List<Row>) -> Booklet? {
+  claim if are_different_questions(old rows, old rows.size) { result is not none }
+  claim if result is some(booklet) { booklet.code == code and booklet.rows == old rows }
+
+  proof if are_different_questions(rows, rows.size) {
+    pigeonhole_in_range(rows, row => row.question, 0, rows.size)
+  }
+
   var row_of = List<Size>()
   for question in 0..rows.size {
+    invariant row_of.size == question
+    invariant every done, at in row_of { at < rows.size and rows[at].question == done }
+
+    prove if are_different_questions(rows, rows.size) {
+      any row in rows { row.question == question }
+    }
+
     row_of.push(try rows.find_where(row => row.question == question))
   }
 
@@ -44,6 +65,7 @@ pub spec fn means(row: Row, mark: Mark, answer: Mark) -> Bool {
 // Turns a sheet's marks into answers, which are in the master order and lettering.
 pub fn Booklet.to_master(self, marks: [Mark]) -> List<Mark> {
   require marks.size == @rows.size
+  proved require every at, row in @rows { is_offered(marks[at], row.choices.size) }
   claim result.size == marks.size
   claim every at, row in @rows { means(row, marks[at], result[row.question]) }
 

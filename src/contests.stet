@@ -20,6 +20,8 @@ pub type Contest {
   // A question that counts can be answered rightly.
   claim every question in @questions { can_be_answered(question, @choice_count) }
 
+  claim scoring.can_be_added_up(@questions)
+
   // A code names just one booklet.
   claim every later in 0..@booklets.size {
     every earlier in 0..later {
@@ -53,7 +55,20 @@ pub fn Contest.find_booklet(self, code: Str) -> Size? {
   @booklets.find_where(booklet => booklet.code.equals_no_case_ascii(code))
 }
 
-pub fn Contest.top_score(self) -> Int { @questions.sum(question => question.worth()) }
+pub fn Contest.top_score(self) -> Int {
+  claim result
+    == @questions.sum(question => if question is :scored(_, points) { points } else { 0 })
+
+  var total = 0
+  for at, question in @questions {
+    invariant total == @questions[..at].sum(each => each.worth())
+
+    proof sum_join(@questions[..at + 1], @questions[at + 1..], each => each.worth())
+    total += question.worth()
+  }
+
+  total
+}
 
 // `line` is none if the file ends too soon.
 pub data Mistake { line: Int?, message: Text }
@@ -108,7 +123,8 @@ fn parse_choice_count(line: Line) -> ChoiceCount {
 
 fn parse_questions(edit lines: Deque<Line>, choice_count: ChoiceCount) -> List<Question> {
   claim if succeeds {
-    every question in result { can_be_answered(question, choice_count) }
+    scoring.can_be_added_up(result)
+      and every question in result { can_be_answered(question, choice_count) }
   }
 
   var questions = List<Question>(), top_score = 0
@@ -170,6 +186,8 @@ fn Contest.add_booklet(edit self, edit lines: Deque<Line>) {
 
   var rows = List<Row>()
   while not lines.is_empty() and not is_next(lines, "booklet") {
+    invariant booklets.are_different_questions(rows, @questions.size)
+
     rows.push(@parse_row(next_line(edit lines, "row"), rows))
   }
 
@@ -183,6 +201,9 @@ fn Contest.add_booklet(edit self, edit lines: Deque<Line>) {
 
 fn Contest.parse_row(self, line: Line, earlier: [Row]) -> Row {
   claim if succeeds { has_each_choice_once(result.choices, @choice_count) }
+  claim if succeeds {
+    result.question < @questions.size and every row in earlier { row.question != result.question }
+  }
 
   number = earlier.size + 1
   if line.words.size != 4 or line.words[1].to_int() != number {

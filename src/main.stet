@@ -1,5 +1,7 @@
 // scorer [--min-gain N] CONTEST [SHEETS]
 
+must not panic
+
 import cli
 import io
 import system

@@ -8,6 +8,11 @@ pub type ChoiceCount = Int where 2 <= it <= max_choices
 
 pub type Mark = chose(Choice) | blank | double
 
+// True if a row with this many choices can hold the mark.
+pub spec fn is_offered(mark: Mark, choice_count: Int) -> Bool {
+  if mark is :chose(choice) { choice < choice_count } else { true }
+}
+
 pub fn letter(choice: Choice) -> Char { Char(u8('A' + choice)) }
 
 pub fn letter_range(choice_count: ChoiceCount) -> Text { "A to {letter(choice_count - 1)}" }

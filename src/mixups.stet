@@ -36,6 +36,7 @@ pub type Mixup = other_booklet(Size) | shift(Shift)
 pub data Suspicion { mixup: Mixup, fit: Fit }
 
 pub fn fit_of(questions: [Question], booklet: Booklet, marks: [Mark]) -> Fit {
+  proved require scoring.can_be_scored(questions, booklet, marks)
   claim result.right == scoring.count_right(questions, booklet.to_master(marks))
   claim result.score == scoring.total_earned(questions, booklet.to_master(marks))
   claim result.right == scoring.right_by_rows(questions, booklet, marks)
@@ -72,10 +73,17 @@ spec fn shift_gain(contest: Contest, sheet: Sheet, dropped: Int, vacated: Int) -
 
 // Lists every booklet that fits far better, and the best shift if that does. The best fit is first.
 pub fn suspicions(contest: Contest, sheet: Sheet, min_gain: MinGain) -> List<Suspicion> {
+  proved require sheets.belongs_to(contest, sheet)
+
   // A flag's figures are those of the sheet with that mix-up undone, and are far better.
   claim every each in result {
     each.fit == fit_if_undone(contest, sheet, each.mixup)
       and each.fit.right >= fit_as_marked(contest, sheet).right + min_gain
+  }
+
+  // A flag only names a booklet that the contest has.
+  claim every each in result {
+    if each.mixup is :other_booklet(at) { at < contest.booklets.size }
   }
 
   // No booklet that fits far better is missed.
@@ -114,18 +122,7 @@ pub fn suspicions(contest: Contest, sheet: Sheet, min_gain: MinGain) -> List<Sus
   named = contest.booklets[sheet.booklet]
   as_marked = fit_of(contest.questions, named, sheet.marks)
 
-  var found = List<Suspicion>()
-  for at, booklet in contest.booklets {
-    // This spares the prover a long search.
-    invariant every each in found {
-      each.mixup is :other_booklet(other)
-        and other < at
-        and each.fit == fit_of(contest.questions, contest.booklets[other], sheet.marks)
-    }
-
-    fit = fit_of(contest.questions, booklet, sheet.marks)
-    found.push(Suspicion { mixup: :other_booklet(at), fit })
-  }
+  var found = fits_in_each_booklet(contest, sheet)
 
   // Each booklet's fit is in the list, so one that gains enough is kept.
   prove every at, booklet in contest.booklets {
@@ -140,4 +137,21 @@ pub fn suspicions(contest: Contest, sheet: Sheet, min_gain: MinGain) -> List<Sus
   found.retain(each => each.fit.right - as_marked.right >= min_gain)
   found.sort_by(each => -each.fit.right)
   found
+}
+
+fn fits_in_each_booklet(contest: Contest, sheet: Sheet) -> List<Suspicion> {
+  proved require sheets.belongs_to(contest, sheet)
+  claim result.size == contest.booklets.size
+  claim every at, each in result {
+    each.mixup == :other_booklet(at)
+      and each.fit == fit_of(contest.questions, contest.booklets[at], sheet.marks)
+  }
+
+  var fits = List<Suspicion>()
+  for at, booklet in contest.booklets {
+    fit = fit_of(contest.questions, booklet, sheet.marks)
+    fits.push(Suspicion { mixup: :other_booklet(at), fit })
+  }
+
+  fits
 }

@@ -11,6 +11,8 @@ import ./standings { Scored, Standing }
 import ./tallies
 
 pub fn render(contest: Contest, batch: Batch, min_gain: MinGain) -> Text {
+  proved require every sheet in batch.sheets { sheets.belongs_to(contest, sheet) }
+
   ranked = standings.rank(contest, batch.sheets)
   lines_by_pupil = sheets.lines_by_pupil(batch.sheets)
   flags = ranked.map(standing => {
@@ -27,6 +29,10 @@ pub fn render(contest: Contest, batch: Batch, min_gain: MinGain) -> Text {
   }
 
   sections.join("\n")
+}
+
+spec fn are_scored(contest: Contest, ranked: [Standing]) -> Bool {
+  every standing in ranked { standings.is_scored_as_marked(contest, standing.scored) }
 }
 
 fn summary(contest: Contest, batch: Batch) -> Text {
@@ -55,6 +61,9 @@ const max_aligned_chars = 30
 
 // `flags` has the reasons to check each sheet in `ranked`.
 fn results(contest: Contest, ranked: [Standing], flags: [List<Text>]) -> Text {
+  require flags.size == ranked.size
+  proved require are_scored(contest, ranked)
+
   var rows: List<List<Text>> = [
     ["Place", "Pupil", "Booklet", "Score", "Right", "Blank", "Double", "In master order"],
   ]
@@ -90,6 +99,8 @@ fn results(contest: Contest, ranked: [Standing], flags: [List<Text>]) -> Text {
 }
 
 fn wrong_answers(contest: Contest, ranked: [Standing]) -> Text {
+  proved require are_scored(contest, ranked)
+
   var rows: List<List<Text>> = [["Question", "Key", "Right", "Blank", "Double", "Wrong (pupils)"]]
   for at, question in contest.questions {
     :scored(accepted, _) = question else {
@@ -123,6 +134,8 @@ fn repeat_flags(sheet: Sheet, lines: [Int]) -> List<Text> {
 }
 
 fn mixup_flags(contest: Contest, sheet: Sheet, min_gain: MinGain) -> List<Text> {
+  proved require sheets.belongs_to(contest, sheet)
+
   mixups.suspicions(contest, sheet, min_gain).map(suspicion => {
     fit = suspicion.fit
     "{describe(contest, suspicion.mixup)} it would have {fit.right} right and score {fit.score}."
@@ -130,6 +143,8 @@ fn mixup_flags(contest: Contest, sheet: Sheet, min_gain: MinGain) -> List<Text> 
 }
 
 fn describe(contest: Contest, mixup: Mixup) -> Text {
+  proved require if mixup is :other_booklet(at) { at < contest.booklets.size }
+
   match mixup {
     :other_booklet(at) => "Wrong booklet code? Under {contest.booklets[at].code}"
     :shift(shift) => describe_shift(shift.dropped + 1, shift.vacated + 1)
@@ -138,6 +153,8 @@ fn describe(contest: Contest, mixup: Mixup) -> Text {
 
 // These rows are counted from 1, as on the sheet.
 fn describe_shift(dropped: Int, vacated: Int) -> Text {
+  require dropped >= 1, vacated >= 1
+
   if dropped < vacated {
     "Skipped row {dropped}? With {row_range(dropped + 1, vacated)} moved up one"
   } else {
@@ -155,6 +172,9 @@ fn sheets_to_check(
   flags: [List<Text>],
   min_gain: MinGain,
 ) -> Text {
+  require flags.size == ranked.size
+  proved require are_scored(contest, ranked)
+
   var text = "SHEETS TO CHECK\n"
   text.add("A mix-up is flagged if undoing it gets at least {min_gain} more right. ")
   text.add("No score was changed.\n")
@@ -170,6 +190,8 @@ fn sheets_to_check(
 }
 
 fn introduce(contest: Contest, scored: Scored) -> Text {
+  proved require standings.is_scored_as_marked(contest, scored)
+
   sheet = scored.sheet
   right = scoring.count_right(contest.questions, scored.answers)
   "Pupil {sheet.pupil} (line {sheet.line}, booklet {contest.booklets[sheet.booklet].code}) "

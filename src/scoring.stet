@@ -1,7 +1,7 @@
 // What a pupil's answers are worth.
 
 import ./booklets { Booklet }
-import ./marks { Choice, Mark }
+import ./marks { Choice, Mark, is_offered }
 
 pub type Points = Int where it >= 1
 pub type Question = scored(accepted: List<Choice>, points: Points) | withdrawn
@@ -29,9 +29,25 @@ pub spec fn total_earned(questions: [Question], answers: [Mark]) -> Int {
   range_list(0, min(questions.size, answers.size)).sum(at => earned(questions[at], answers[at]))
 }
 
+// True if full marks fit in an Int, so that every score does.
+pub spec fn can_be_added_up(questions: [Question]) -> Bool {
+  questions.sum(question => question.worth()) <= Int.max_value()
+}
+
+// True if the marks can be scored in this booklet, even after they're moved to other rows.
+pub spec fn can_be_scored(questions: [Question], booklet: Booklet, marks: [Mark]) -> Bool {
+  opaque
+  marks.size == booklet.rows.size == questions.size
+    and can_be_added_up(questions)
+    and every row in booklet.rows {
+      every mark in marks { is_offered(mark, row.choices.size) }
+    }
+}
+
 // `answers` is in the master order.
 pub fn score(questions: [Question], answers: [Mark]) -> Int {
   require answers.size == questions.size
+  proved require can_be_added_up(questions)
   claim result == total_earned(questions, answers)
 
   // Nobody owes points, and nobody gets more than the contest offers.
@@ -39,6 +55,9 @@ pub fn score(questions: [Question], answers: [Mark]) -> Int {
 
   var total = 0
   for at, question in questions {
+    invariant 0 <= total <= questions[..at].sum(each => each.worth())
+
+    proof sum_join(questions[..at + 1], questions[at + 1..], each => each.worth())
     if question.accepts(answers[at]) { total += question.worth() }
   }
 
@@ -97,6 +116,7 @@ pub proof fn same_choices_earn_the_same(
 ) {
   require shows_choices(a, marks_a, questions, choices)
   require shows_choices(b, marks_b, questions, choices)
+  require can_be_scored(questions, a, marks_a), can_be_scored(questions, b, marks_b)
 
   claim if score(questions, a.to_master(marks_a)) returns score_a {
     if score(questions, b.to_master(marks_b)) returns score_b { score_a == score_b }
@@ -115,7 +135,8 @@ proof fn earns_what_was_chosen(
   booklet: Booklet,
   marks: [Mark],
 ) {
-  require shows_choices(booklet, marks, questions, choices)
+  require shows_choices(booklet, marks, questions, choices),
+    can_be_scored(questions, booklet, marks)
 
   claim if booklet.to_master(marks) returns answers {
     total_earned(questions, answers) == total_earned(questions, choices)

@@ -8,6 +8,14 @@ import ./marks { ChoiceCount, Mark }
 // `booklet` is a position in the contest's booklets, and `marks` has one mark for each of its rows.
 pub data Sheet { line: Int, pupil: Text, booklet: Size, marks: List<Mark> }
 
+// True if the sheet names one of the contest's booklets, and has a mark that's offered for each
+// row.
+pub spec fn belongs_to(contest: Contest, sheet: Sheet) -> Bool {
+  sheet.booklet < contest.booklets.size
+    and sheet.marks.size == contest.questions.size
+    and every mark in sheet.marks { marks.is_offered(mark, contest.choice_count) }
+}
+
 // A line that can't be scored.
 pub data Rejected { line: Int, text: Text, problem: Problem }
 
@@ -75,6 +83,8 @@ pub fn parse_lines(contest: Contest, lines: [Str]) -> Batch {
   claim every sheet in result.sheets {
     lines.get(sheet.line - 1) is some(text) and spells(contest, text, sheet)
   }
+
+  claim every sheet in result.sheets { belongs_to(contest, sheet) }
 
   // A line is only refused for a problem that it has.
   claim every each in result.rejected {
@@ -196,6 +206,8 @@ pub fn lines_by_pupil(sheets: [Sheet]) -> Map<PupilKey, List<Int>> {
     (result.get(key) else [])
       == sheets.filter(sheet => sheet.pupil_key() == key).map(sheet => sheet.line)
   }
+
+  claim every sheet in sheets { result.has(sheet.pupil_key()) }
 
   var lines = Map<PupilKey, List<Int>>()
   for sheet in sheets { lines.get_or_insert(sheet.pupil_key(), []).push(sheet.line) }

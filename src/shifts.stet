@@ -3,7 +3,7 @@
 part proofs/shifts
 
 import ./booklets { Booklet }
-import ./marks { Mark }
+import ./marks { Mark, is_offered }
 import ./scoring { Question }
 
 // To undo a shift, the mark in row `dropped` is left out, the marks from there to row `vacated`
@@ -29,6 +29,7 @@ pub spec fn undone(marks: [Mark], dropped: Int, vacated: Int) -> [Mark] {
 }
 
 pub fn Shift.undo(self, marks: [Mark]) -> List<Mark> {
+  require @dropped < marks.size, @vacated < marks.size
   claim result == undone(marks, @dropped, @vacated)
 
   var moved = copy marks
@@ -59,6 +60,7 @@ Merit is Ordered
 // This is the search for a maximum subarray, once down the sheet and once up it. It takes one step
 // for each row, where trying every shift would take one for each pair of rows.
 pub fn best_shift(questions: [Question], booklet: Booklet, marks: [Mark]) -> Shift? {
+  proved require scoring.can_be_scored(questions, booklet, marks)
   claim if result is some(shift) {
     shift.dropped < marks.size
       and shift.vacated < marks.size
@@ -128,6 +130,8 @@ pub fn best_shift(questions: [Question], booklet: Booklet, marks: [Mark]) -> Shi
 
 // Returns 1 if the mark would be right in this row, and otherwise 0.
 fn credit(questions: [Question], booklet: Booklet, at: Size, mark: Mark) -> Int {
+  require at < booklet.rows.size == questions.size
+  proved require is_offered(mark, booklet.rows[at].choices.size)
   claim result == Int(scoring.is_right_in(questions, booklet, at, mark))
 
   row = booklet.rows[at]

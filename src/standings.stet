@@ -4,7 +4,7 @@ import ./booklets
 import ./contests { Contest }
 import ./marks { Mark }
 import ./scoring
-import ./sheets { Sheet }
+import ./sheets { Sheet, belongs_to }
 
 // `answers` is in the master order and lettering.
 pub type Scored {
@@ -50,6 +50,7 @@ pub spec fn sheet_shows(contest: Contest, sheet: Sheet, choices: [Mark]) -> Bool
 }
 
 fn score_sheet(contest: Contest, sheet: Sheet) -> Scored {
+  proved require belongs_to(contest, sheet)
   claim result.sheet == sheet and is_scored_as_marked(contest, result)
 
   answers = contest.booklets[sheet.booklet].to_master(sheet.marks)
@@ -58,6 +59,7 @@ fn score_sheet(contest: Contest, sheet: Sheet) -> Scored {
 
 // Lists the best score first, and equal scores by pupil number.
 pub fn rank(contest: Contest, sheets: [Sheet]) -> List<Standing> {
+  proved require every sheet in sheets { belongs_to(contest, sheet) }
   claim is_permutation(result.map(standing => standing.scored.sheet), sheets)
   claim every standing in result { is_scored_as_marked(contest, standing.scored) }
   claim are_places_fair(result)

@@ -80,6 +80,8 @@ type Line { number: Int, words: List<Text> }
 fn Line.mistake(self, take message: Text) -> Mistake { Mistake { line: @number, message } }
 
 pub fn parse(text: Str) -> Contest {
+  claim terminates
+
   var lines = split_lines(text)
   choice_count = parse_choice_count(next_line(edit lines, "choices"))
   questions = parse_questions(edit lines, choice_count)

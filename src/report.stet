@@ -12,6 +12,7 @@ import ./tallies
 
 pub fn render(contest: Contest, batch: Batch, min_gain: MinGain) -> Text {
   proved require every sheet in batch.sheets { sheets.belongs_to(contest, sheet) }
+  claim terminates
 
   ranked = standings.rank(contest, batch.sheets)
   lines_by_pupil = sheets.lines_by_pupil(batch.sheets)

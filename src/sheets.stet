@@ -74,6 +74,8 @@ pub proof fn good_lines_have_no_problem(
 }
 
 pub fn parse_lines(contest: Contest, lines: [Str]) -> Batch {
+  claim terminates
+
   // No sheet vanishes, and none is counted twice.
   claim every at, text in lines {
     times_listed(result, at + 1) == if text.is_blank() { 0 } else { 1 }

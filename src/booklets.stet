@@ -36,12 +36,7 @@ pub fn Booklet.of(code: Str, take rows: List<Row>) -> Booklet? {
 
   var row_of = List<Size>()
   for question in 0..rows.size {
-    invariant row_of.size == question
     invariant every done, at in row_of { at < rows.size and rows[at].question == done }
-
-    prove if are_different_questions(rows, rows.size) {
-      any row in rows { row.question == question }
-    }
 
     row_of.push(try rows.find_where(row => row.question == question))
   }

@@ -129,6 +129,9 @@ pub fn suspicions(contest: Contest, sheet: Sheet, min_gain: MinGain) -> List<Sus
     found[at].fit.right - as_marked.right == booklet_gain(contest, sheet, booklet)
   }
 
+  // So far there's no shift, and at most one is added.
+  prove found.count(each => each.mixup is :shift(_)) == 0
+
   if shifts.best_shift(contest.questions, named, sheet.marks) is some(shift) {
     fit = fit_of(contest.questions, named, shift.undo(sheet.marks))
     found.push(Suspicion { mixup: :shift(shift), fit })

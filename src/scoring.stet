@@ -57,7 +57,6 @@ pub fn score(questions: [Question], answers: [Mark]) -> Int {
   for at, question in questions {
     invariant 0 <= total <= questions[..at].sum(each => each.worth())
 
-    proof sum_join(questions[..at + 1], questions[at + 1..], each => each.worth())
     if question.accepts(answers[at]) { total += question.worth() }
   }
 

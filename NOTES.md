@@ -10,6 +10,19 @@ The spec is a short brief, so these were decided without the owner.
   child's slip of the pen shouldn't cost another child a score.
 - **How much is "far better"?** It's a number of extra right answers that grows with the contest, as
   luck does, and the user can set it. The default is 6 for 24 questions.
+- **Should that default allow for the numbers of choices and booklets?** It doesn't. With 24
+  questions, about 12% of pure guessers are flagged with 5 choices and 4 booklets, 21% with 3
+  choices, and 26% with 5 choices and 20 booklets. A higher default would miss more real slips. With
+  12 questions, only about 40% of the early skipped rows of a pupil who gets 70% right are caught.
+- **Should two mix-ups on one sheet be looked for?** They aren't, as the spec says another booklet
+  or a one-row shift. With 24 questions and 70% right, about 25% of sheets with a wrong code and a
+  skipped row are flagged, and 15% with two skipped rows. Looking would add false flags.
+- **Should a sheet with an unknown code say which booklet fits?** It doesn't. It's listed as not
+  scored, with the codes that there are.
+- **Does the owner's scanner write a blank as a space, or leave no gaps between the fields?** Such
+  lines aren't scored. Reading them would need the position of each column.
+- **Should characters that only look right be accepted, or pointed out?** A Cyrillic В for B or a
+  no-break space leaves the line not scored, with a reason that can look untrue on the screen.
 
 ## Rules that must always hold
 1. The same choices earn the same whole-number score in every booklet.
@@ -24,6 +37,7 @@ The spec is a short brief, so these were decided without the owner.
 ## Other rules
 - A tie uses up the next places, as in 1, 2, 2, 4, and is listed by pupil number.
 - A pupil number is all digits. It's printed as written, and 007 is the same pupil as 7.
+- A line that isn't scored doesn't count as a second use of its pupil number.
 - A result whose pupil number or booklet code has over 30 characters is printed in full, but isn't
   lined up with the others.
 - A space is never a blank, and a line of the wrong length is never padded or cut. It isn't scored.

@@ -50,17 +50,22 @@ A line that doesn't fit is listed as not scored, with the reason, and the others
 ## Flags
 A sheet is flagged if another booklet, or moving one run of its marks up or down a row, would get
 enough more answers right. That's 5 for 11 to 16 questions that count, 6 for 17 to 24, and 7 for 25
-to 32. `--min-gain N` sets it. Sheets that share a pupil number are flagged too.
+to 32. `--min-gain N` sets it. Scored sheets that share a pupil number are flagged too.
 
 In simulated contests of 24 questions with 5 choices and 4 booklets, a pupil who gets 70% right is
 flagged for at least 95% of wrong codes, and 85% of rows skipped in the first half. With no mix-up,
 at most 1% of pupils who get half right are flagged, and at most 12% of pure guessers. A weak sheet
-or a slip near the end leaves too little to go on, and a sheet with two mix-ups may be missed.
+or a slip near the end leaves too little to go on, and a sheet with two mix-ups is usually missed.
+A shorter contest catches fewer, and one with fewer choices or more booklets has more false flags.
 
 ## What's proved, and what's tested
+Proved, for any input: the program doesn't crash unless memory runs out, and once it has the files,
+its work comes to an end. The proofs take some of Stet's library code on trust.
+
 Proved, for any contest that has been read, and any lines of sheets:
 - In the contest, the booklet codes differ, each booklet has every question and every choice once,
-  and each question that counts has an accepted answer among its choices.
+  and each question that counts has an accepted answer among its choices. Full marks are the sum of
+  those questions' points, and a contest where that would overflow is refused.
 - Every line that isn't empty is kept once, as a sheet or as not scored. A sheet has the pupil,
   booklet and marks that its line spells. A line is only refused for a problem that it really has,
   and one that spells a sheet has none.
@@ -70,15 +75,17 @@ Proved, for any contest that has been read, and any lines of sheets:
 - The same choices earn the same score in every booklet.
 - Every sheet is ranked once, and its place is one more than the number of higher scores. The best
   score comes first, and ties go by pupil number.
-- Pupil numbers compare by value, however long they are, and all of a pupil's lines are found.
+- Pupil numbers compare by value, however long they are, and all of a pupil's scored lines are
+  found.
 - A question's tally has the true right, blank and double counts of the answers that it's given.
   Each wrong answer comes once, with its true count, most popular first, and no accepted one does.
 - A mix-up is found exactly when some booklet or one-row shift gains enough. Every such booklet is
   found, and so is the best such shift, each with its true figures. The default gain follows the
   formula in NOTES.md.
 
-The proofs start after the files are read, and stop before the report is put together. They don't
-say that the program never crashes. These are only tested:
+The proofs in that list start after the files are read, and stop before the report is put together.
+These are only tested:
+- That the files are split into the right lines, however they were saved and joined.
 - That the contest is the one in its file, and that a good file is accepted. Drawn contests are
   written out and read back, and damaged ones are tried.
 - That the report has each score, count, flag and row number beside the right pupil or question,
@@ -86,5 +93,3 @@ say that the program never crashes. These are only tested:
   lines, the command's whole report is compared with one that's worked out separately. Scores and
   places are also compared for 100,000 sheets, and for 5,000 questions.
 - The options, the exit codes, the layout of the tables, and the rates under Flags.
-
-That the points can be added up is checked when the contest file is read.

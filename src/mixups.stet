@@ -19,6 +19,7 @@ spec fn counted_questions(questions: [Question]) -> Int {
 pub fn default_min_gain(questions: [Question]) -> MinGain {
   claim result >= 3 and 2 * result * result >= 3 * counted_questions(questions)
   claim result == 3 or 2 * (result - 1) * (result - 1) < 3 * counted_questions(questions)
+  claim terminates
 
   counted = questions.count(question => question is not :withdrawn)
   var gain = 3

@@ -181,23 +181,25 @@ pub fn Problem.message(self, contest: Contest) -> Text {
 // Sorts pupil numbers by value, however long they are. 007 and 7 have the same key.
 pub type PupilKey = (Int, Text)
 
-pub fn Sheet.pupil_key(self) -> PupilKey {
-  digits = @pupil[@pupil.skip(0, "0")..]
+pub fn key_of(number: Str) -> PupilKey {
+  digits = number[number.skip(0, "0")..]
   (digits.size, digits)
 }
 
-// Keys are equal, and are in order, just as the numbers are.
-pub proof fn keys_compare_as_numbers(a: Sheet, b: Sheet) {
-  require is_all_digits(a.pupil), is_all_digits(b.pupil)
-  claim (a.pupil_key() < b.pupil_key()) == (number_of(a.pupil) < number_of(b.pupil))
-  claim (a.pupil_key() == b.pupil_key()) == (number_of(a.pupil) == number_of(b.pupil))
+pub fn Sheet.pupil_key(self) -> PupilKey { key_of(@pupil) }
 
-  start_a = a.pupil.bytes.skip(0, "0")
-  start_b = b.pupil.bytes.skip(0, "0")
-  zeros_add_nothing(a.pupil, start_a)
-  zeros_add_nothing(b.pupil, start_b)
-  digits_compare(a.pupil.bytes[start_a..], b.pupil.bytes[start_b..])
-  digits_compare(b.pupil.bytes[start_b..], a.pupil.bytes[start_a..])
+// Keys are equal, and are in order, just as the numbers are.
+pub proof fn keys_compare_as_numbers(a: Str, b: Str) {
+  require is_all_digits(a), is_all_digits(b)
+  claim (key_of(a) < key_of(b)) == (number_of(a) < number_of(b))
+  claim (key_of(a) == key_of(b)) == (number_of(a) == number_of(b))
+
+  start_a = a.bytes.skip(0, "0")
+  start_b = b.bytes.skip(0, "0")
+  zeros_add_nothing(a, start_a)
+  zeros_add_nothing(b, start_b)
+  digits_compare(a.bytes[start_a..], b.bytes[start_b..])
+  digits_compare(b.bytes[start_b..], a.bytes[start_a..])
 }
 
 pub spec fn number_of(digits: [u8]) -> Int { value_of_digits(digits, 10) }

@@ -37,7 +37,5 @@ test "a bad line doesn't stop the others" (junk: Text) {
   expect batch.rejected.map(rejected => rejected.line) == [2]
 }
 
-fn key_of(pupil: Str) -> (Int, Text) { Sheet { line: 1, pupil, booklet: 0, marks: [] }.pupil_key() }
-
 expect key_of("007") == key_of("7")
 expect key_of("000") < key_of("9") < key_of("10") < key_of("99999999999999999999999")

@@ -1,4 +1,4 @@
-// How both of the input files are split into lines.
+// How the input files are split into lines.
 
 const byte_order_mark: Str = "\u{feff}"
 

@@ -1,0 +1,56 @@
+// The roster, which has a line such as `104 Juniors Anna Marie Lee` for each pupil.
+
+import ./sheets { PupilKey, key_of }
+
+// `number` is as the roster writes it, and `group` is a position in the roster's groups.
+pub data Pupil { number: Text, group: Size, name: Text }
+
+// The groups are as they were first written, and in that order.
+pub type Roster {
+  pub readonly groups: List<Text> = [],
+  pub readonly pupils: List<Pupil> = [],
+  pupil_positions: Map<PupilKey, Size> = Map(),
+  group_positions: Map<Text, Size> = Map(),  // The keys are in lowercase.
+}
+
+pub fn Roster.find(self, number: Str) -> read Pupil? {
+  @pupils[try @pupil_positions.get(key_of(number))]
+}
+
+pub data BadLine { line: Int, problem: Problem }
+
+pub table Problem | message: LogLine {
+  too_few_words   | "expected a pupil number, a group and a name"
+  bad_number      | "the pupil number must be all digits"
+  repeated_number | "an earlier line has the same pupil number"
+}
+
+pub fn parse_lines(lines: [Str]) -> Roster {
+  var roster = Roster {}
+  for at, text in lines {
+    if text.is_blank() { continue }
+    roster.add_line(text) catch problem { fail BadLine { line: at + 1, problem } }
+  }
+
+  roster
+}
+
+fn Roster.add_line(edit self, text: Str) {
+  words = text.words().list()
+  [number, group, _, ..] = words else fail Problem.too_few_words
+  if not number.bytes.all(byte => byte.is_digit()) { fail Problem.bad_number }
+  if @find(number) is not none { fail Problem.repeated_number }
+
+  pupil = Pupil { number, group: @find_or_add_group(group), name: words[2..].join(" ") }
+  @pupil_positions[key_of(number)] = @pupils.size
+  @pupils.push(pupil)
+}
+
+fn Roster.find_or_add_group(edit self, group: Str) -> Size {
+  key = group.lower_ascii()
+  if @group_positions.get(key) is some(at) { return at }
+
+  @group_positions[key] = @groups.size
+  @groups.push(group)
+  @groups.size - 1
+}

@@ -1,0 +1,35 @@
+test "reads a pupil, whatever the spacing" {
+  line = each("007 Juniors Anna Marie Lee", " 007\tJuniors  Anna \t Marie   Lee ")
+  roster = parse_lines(["", line, " \t"])
+  expect roster.groups == ["Juniors"]
+  expect roster.pupils == [Pupil { number: "007", group: 0, name: "Anna Marie Lee" }]
+}
+
+test "finds a pupil by the value of the number" {
+  roster = parse_lines(["007 A Sam", "70 A Tom", "0 A Zoe"])
+  expect roster.find(each("7", "007", "00007"))?.name == "Sam"
+  expect roster.find("000")?.name == "Zoe"
+  expect roster.find("700") is none
+}
+
+test "groups match in either case of A to Z, and are kept as first written" {
+  roster = parse_lines(["1 b X", "2 Aa X", "3 B X", "4 aA X", "5 É X", "6 é X"])
+  expect roster.groups == ["b", "Aa", "É", "é"]
+  expect roster.pupils.map(pupil => pupil.group) == [0, 1, 0, 1, 2, 3]
+}
+
+test "refuses the first bad line" {
+  (line, problem) = each(
+    ("8", Problem.too_few_words),
+    ("8 Anna", Problem.too_few_words),
+    ("8x A Anna", Problem.bad_number),
+    ("-8 A Anna", Problem.bad_number),
+    ("# a comment", Problem.bad_number),
+    ("007 B Anna", Problem.repeated_number),
+    ("7 A Sam", Problem.repeated_number),
+  )
+  expect parse_lines(["7 A Sam", "", line, "9"]) fails bad and bad == BadLine { line: 3, problem }
+}
+
+expect parse_lines([]).pupils == []
+expect parse_lines(["1 A Sam # Bell"]).pupils[0].name == "Sam # Bell"

@@ -57,3 +57,27 @@ pub const long_contest_text: Str = """
   """
 
 pub fn long_contest() -> Contest { contests.parse(long_contest_text) }
+
+// Red is in the master order. Full marks are BDAAC or BDCAC in Red, and BCDAC in Blue.
+pub const roster_contest_text: Str = """
+  choices 4
+  question 1 B 1
+  question 2 D 2
+  question 3 AC 3
+  question 4 withdrawn
+  question 5 C 4
+
+  booklet Red
+  row 1 1 ABCD
+  row 2 2 ABCD
+  row 3 3 ABCD
+  row 4 4 ABCD
+  row 5 5 ABCD
+
+  booklet Blue
+  row 1 3 DCBA
+  row 2 1 CABD
+  row 3 5 BDAC
+  row 4 2 DABC
+  row 5 4 CDAB
+  """

@@ -1,4 +1,4 @@
-// scorer [--min-gain N] CONTEST [SHEETS]
+// scorer [--min-gain N] [--roster FILE] CONTEST [SHEETS]
 
 must not panic
 
@@ -8,6 +8,7 @@ import system
 import ./contests { Contest }
 import ./mixups { MinGain }
 import ./report
+import ./rosters { Roster }
 import ./sheets
 import ./text_files
 
@@ -17,10 +18,11 @@ data Options {
   contest: cli.File,
   sheets: cli.FileOrDash?,
   min_gain: MinGain?,  // flag a mix-up if undoing it gets at least N more right
+  roster: cli.File?,   // rank by group, from lines such as "104 Juniors Anna Marie Lee"
 }
 
 Options is cli.Cli {
-  contest as "CONTEST", sheets as "SHEETS", min_gain as "--min-gain N"
+  contest as "CONTEST", sheets as "SHEETS", min_gain as "--min-gain N", roster as "--roster FILE"
 }
 
 const some_not_scored: u8 = 1
@@ -28,6 +30,10 @@ const bad_input: u8 = 2
 const output_lost: u8 = 3
 
 fn read_contest(file: cli.File) -> Contest { contests.parse(io.read_text(file.path())) }
+
+fn read_roster(file: cli.File) -> Roster {
+  rosters.parse_lines(text_files.lines(io.read_text(file.path())))
+}
 
 // Bytes that aren't UTF-8 only spoil their own line, which is then listed as not scored.
 fn read_sheets(file: cli.FileOrDash?) -> Text {
@@ -50,11 +56,23 @@ fn main() -> u8 {
     return io.report(bad_input, "scorer: {options.contest}: {reason}")
   }
 
+  var roster: Roster? = none
+  if options.roster is some(file) {
+    roster = read_roster(file) catch e {
+      reason: LogLine = match e {
+        rosters.BadLine(bad) => "line {bad.line}: {bad.problem.message}"
+        io.Error(cause) => "{cause.reason}"
+      }
+
+      return io.report(bad_input, "scorer: {file}: {reason}")
+    }
+  }
+
   text = read_sheets(options.sheets) catch e { return io.report(bad_input, "scorer: {e}") }
   batch = sheets.parse_lines(contest, text_files.lines(text))
   min_gain = options.min_gain else mixups.default_min_gain(contest.questions)
 
-  io.write_stdout(report.render(contest, batch, min_gain)) catch e {
+  io.write_stdout(report.render(contest, batch, roster, min_gain)) catch e {
     return io.report(output_lost, "scorer: the report is incomplete: {e}")
   }
 

@@ -1,7 +1,7 @@
 // These tests run the real main on a simulated machine.
 import random
 import server/scenarios { CommandResult, run_command, write_file }
-import ./fixtures { long_contest_text, small_contest_text }
+import ./fixtures { long_contest_text, roster_contest_text, small_contest_text }
 import ./model { SmallGain }
 import ./report_model
 
@@ -339,5 +339,65 @@ test "drawn contests reach each thing that a report can say" with scenarios {
       "None.",
     ]
     expect phrases.filter(phrase => not reports.contains(phrase)) == []
+  })
+}
+
+fn run_with(roster: [u8], input: Str) -> CommandResult {
+  write_file("five", roster_contest_text)
+  write_file("roster", roster)
+  run_command("--roster roster five", input: input)
+}
+
+// Checks that the command succeeds, as it does even if pupils are missing or unlisted.
+fn report_with(roster: Str, input: Str) -> Text {
+  result = run_with(roster, input)
+  expect (result.exit_code, result.stderr) == (0, "")
+  result.stdout
+}
+
+test "scores nothing if it can't use the roster" with scenarios {
+  with_tool(() => {
+    sheet = "101 Red BDAAC\n"
+    repeated = "7 Juniors Sam Bell\n\n8 Juniors Tom Hart\n007 Seniors Mia Cruz\n9 Juniors\n"
+    expect run_with(repeated, sheet)
+      == refusal("roster: line 4: an earlier line has the same pupil number")
+    expect run_with("101 Juniors Ben Okafor\n102 Anna\n", sheet)
+      == refusal("roster: line 2: expected a pupil number, a group and a name")
+    expect run_with("1O1 Juniors Ben Okafor\n", sheet)
+      == refusal("roster: line 1: the pupil number must be all digits")
+
+    bad_byte: [u8] = [0xeb]
+    expect run_with(concat(["101 A Zo", bad_byte]), sheet) == refusal("roster: it isn't UTF-8 text")
+    expect run_command("--roster none contest") == refusal("none: no such file or folder")
+  })
+}
+
+test "lists a joined Windows roster's pupils, even if no sheet was scored" with scenarios {
+  with_tool(() => {
+    roster = "\u{feff}1\tМладшие\tИван   Петров \r\n\r\n\u{feff}2 Élèves Zoë\tMartin\r\n"
+    input = ""
+    expect report_with(roster, input) == """
+      0 sheets scored, 0 not scored. 5 questions, 1 withdrawn. Full marks: 10.
+      Roster: 2 listed, 2 with no scored sheet. Sheets not on it: 0.
+
+      NO SCORED SHEET
+      Pupil 1 Иван Петров (group Младшие): no sheet.
+      Pupil 2 Zoë Martin (group Élèves): no sheet.
+
+      """
+  })
+}
+
+test "says which line of a missing pupil wasn't scored" with scenarios {
+  with_tool(() => {
+    report = run_with("1 A Ann\n02 a Bo\n", "9 Red BDAAC\n8 Red\n2 Red\n").stdout
+    expect report.contains("\nRoster: 2 listed, 2 with no scored sheet. Sheets not on it: 1.\n\n")
+    expect report.contains("""
+      NO SCORED SHEET
+      Pupil 1 Ann (group A): no sheet.
+      Pupil 02 Bo (group A): line 3 wasn't scored.
+
+      RESULTS
+      """)
   })
 }

@@ -2,15 +2,17 @@
 
 import printf
 import unicode
+import ./attendance { Missing }
 import ./contests { Contest }
 import ./marks
 import ./mixups { MinGain, Mixup }
+import ./rosters { Roster }
 import ./scoring
 import ./sheets { Batch, Rejected, Sheet }
 import ./standings { Scored, Standing }
 import ./tallies
 
-pub fn render(contest: Contest, batch: Batch, min_gain: MinGain) -> Text {
+pub fn render(contest: Contest, batch: Batch, roster: Roster?, min_gain: MinGain) -> Text {
   proved require every sheet in batch.sheets { sheets.belongs_to(contest, sheet) }
   claim terminates
 
@@ -23,6 +25,12 @@ pub fn render(contest: Contest, batch: Batch, min_gain: MinGain) -> Text {
 
   var sections: List<Text> = [summary(contest, batch)]
   if not batch.rejected.is_empty() { sections.push(not_scored(contest, batch.rejected)) }
+  if roster is some(listed) {
+    missing = attendance.missing(listed, batch)
+    sections[0].add(roster_summary(listed, batch, missing))
+    if not missing.is_empty() { sections.push(no_scored_sheet(listed, missing)) }
+  }
+
   if not ranked.is_empty() {
     sections.push(results(contest, ranked, flags))
     sections.push(wrong_answers(contest, ranked))
@@ -43,11 +51,29 @@ fn summary(contest: Contest, batch: Batch) -> Text {
     + "{questions}, {withdrawn} withdrawn. Full marks: {contest.top_score()}.\n"
 }
 
+fn roster_summary(roster: Roster, batch: Batch, missing: [Missing]) -> Text {
+  unlisted = batch.sheets.count(sheet => roster.find(sheet.pupil) is none)
+  "Roster: {roster.pupils.size} listed, {missing.size} with no scored sheet. "
+    + "Sheets not on it: {unlisted}.\n"
+}
+
 fn not_scored(contest: Contest, rejected: [Rejected]) -> Text {
   var text = "NOT SCORED\n"
   for each in rejected {
     text.add(safe_line("Line {each.line}: {each.text.replace("\t", " ")}"))
     text.add(safe_line("  {each.problem.message(contest)}"))
+  }
+
+  text
+}
+
+fn no_scored_sheet(roster: Roster, missing: [Missing]) -> Text {
+  var text = "NO SCORED SHEET\n"
+  for each in missing {
+    pupil = each.pupil
+    group = roster.groups[pupil.group]
+    why = if each.unscored_line is some(line) { "line {line} wasn't scored" } else { "no sheet" }
+    text.add(safe_line("Pupil {pupil.number} {pupil.name} (group {group}): {why}."))
   }
 
   text

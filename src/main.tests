@@ -401,3 +401,16 @@ test "says which line of a missing pupil wasn't scored" with scenarios {
       """)
   })
 }
+
+test "flags a sheet that isn't on the roster, and names the others to check" with scenarios {
+  with_tool(() => {
+    expect report_with("007 A Sam Bell\n", "7 Red DCDAC\n8 Red DCDAC\n").ends_with("""
+      Pupil 7 Sam Bell (line 1, booklet Red) has 1 right and scores 4.
+        Wrong booklet code? Under Blue it would have 4 right and score 10.
+      Pupil 8 (line 2, booklet Red) has 1 right and scores 4.
+        Wrong pupil number? It isn't on the roster.
+        Wrong booklet code? Under Blue it would have 4 right and score 10.
+
+      """)
+  })
+}

@@ -20,7 +20,9 @@ pub fn render(contest: Contest, batch: Batch, roster: Roster?, min_gain: MinGain
   lines_by_pupil = sheets.lines_by_pupil(batch.sheets)
   flags = ranked.map(standing => {
     sheet = standing.scored.sheet
-    repeat_flags(sheet, lines_by_pupil[sheet.pupil_key()]) + mixup_flags(contest, sheet, min_gain)
+    roster_flags(roster, sheet)
+      + repeat_flags(sheet, lines_by_pupil[sheet.pupil_key()])
+      + mixup_flags(contest, sheet, min_gain)
   })
 
   var sections: List<Text> = [summary(contest, batch)]
@@ -34,7 +36,7 @@ pub fn render(contest: Contest, batch: Batch, roster: Roster?, min_gain: MinGain
   if not ranked.is_empty() {
     sections.push(results(contest, ranked, flags))
     sections.push(wrong_answers(contest, ranked))
-    sections.push(sheets_to_check(contest, ranked, flags, min_gain))
+    sections.push(sheets_to_check(contest, roster, ranked, flags, min_gain))
   }
 
   sections.join("\n")
@@ -153,6 +155,11 @@ fn wrong_answers(contest: Contest, ranked: [Standing]) -> Text {
     + unicode.format_table(rows, [:right, :left, :right, :right, :right])
 }
 
+fn roster_flags(roster: Roster?, sheet: Sheet) -> List<Text> {
+  is_unlisted = roster is some(listed) and listed.find(sheet.pupil) is none
+  if is_unlisted { ["Wrong pupil number? It isn't on the roster."] } else { [] }
+}
+
 // `lines` has every line with this sheet's pupil number, including its own.
 fn repeat_flags(sheet: Sheet, lines: [Int]) -> List<Text> {
   other = lines.first_where(line => line != sheet.line) else return []
@@ -195,6 +202,7 @@ fn row_range(first: Int, last: Int) -> Text {
 
 fn sheets_to_check(
   contest: Contest,
+  roster: Roster?,
   ranked: [Standing],
   flags: [List<Text>],
   min_gain: MinGain,
@@ -209,18 +217,19 @@ fn sheets_to_check(
 
   for at, standing in ranked {
     if flags[at].is_empty() { continue }
-    text.add(safe_line(introduce(contest, standing.scored)))
+    text.add(safe_line(introduce(contest, roster, standing.scored)))
     for reason in flags[at] { text.add(safe_line("  {reason}")) }
   }
 
   text
 }
 
-fn introduce(contest: Contest, scored: Scored) -> Text {
+fn introduce(contest: Contest, roster: Roster?, scored: Scored) -> Text {
   proved require standings.is_scored_as_marked(contest, scored)
 
   sheet = scored.sheet
   right = scoring.count_right(contest.questions, scored.answers)
-  "Pupil {sheet.pupil} (line {sheet.line}, booklet {contest.booklets[sheet.booklet].code}) "
+  name = if roster?.find(sheet.pupil) is some(pupil) { " {pupil.name}" } else { "" }
+  "Pupil {sheet.pupil}{name} (line {sheet.line}, booklet {contest.booklets[sheet.booklet].code}) "
     + "has {right} right and scores {scored.score}."
 }

@@ -1,7 +1,7 @@
 // The text that the command prints.
 
 import printf
-import unicode
+import unicode { Align }
 import ./attendance { Missing }
 import ./contests { Contest }
 import ./marks
@@ -93,36 +93,58 @@ fn results(contest: Contest, ranked: [Standing], flags: [List<Text>]) -> Text {
   require flags.size == ranked.size
   proved require are_scored(contest, ranked)
 
+  rows = List.filled_by(ranked.size, at => {
+    scored = ranked[at].scored
+    result_row(contest, scored, flags[at], ["{ranked[at].place}", scored.sheet.pupil])
+  })
+
+  "RESULTS\n" + result_table(["Place", "Pupil"], [:right, :right], rows)
+}
+
+data ResultRow { cells: List<Text>, is_overlong: Bool }
+
+// `leading` has the cells that come before the booklet.
+fn result_row(
+  contest: Contest,
+  scored: Scored,
+  reasons: [Text],
+  take leading: List<Text>,
+) -> ResultRow {
+  proved require standings.is_scored_as_marked(contest, scored)
+
+  code = contest.booklets[scored.sheet.booklet].code
+  leading.append([
+    code,
+    "{scored.score}",
+    "{scoring.count_right(contest.questions, scored.answers)}",
+    "{scored.answers.count(answer => answer is :blank)}",
+    "{scored.answers.count(answer => answer is :double)}",
+    marks.marks_text(scored.answers),
+    if reasons.is_empty() { "" } else { "check" },
+  ])
+  is_overlong = max(scored.sheet.pupil.char_count(), code.char_count()) > max_aligned_chars
+  ResultRow { cells: leading, is_overlong }
+}
+
+// `titles` and `alignments` are for the columns that come before the booklet.
+fn result_table(titles: List<Text>, alignments: List<Align>, take body: List<ResultRow>) -> Text {
   var rows: List<List<Text>> = [
-    ["Place", "Pupil", "Booklet", "Score", "Right", "Blank", "Double", "In master order"],
+    titles + ["Booklet", "Score", "Right", "Blank", "Double", "In master order"],
   ]
 
   // An overlong row is laid out by itself, while an empty one keeps its position in the table.
   var overlong = Map<Int, Text>()
-  for at, standing in ranked {
-    scored = standing.scored
-    code = contest.booklets[scored.sheet.booklet].code
-    row: List<Text> = [
-      "{standing.place}",
-      scored.sheet.pupil,
-      code,
-      "{scored.score}",
-      "{scoring.count_right(contest.questions, scored.answers)}",
-      "{scored.answers.count(answer => answer is :blank)}",
-      "{scored.answers.count(answer => answer is :double)}",
-      marks.marks_text(scored.answers),
-      if flags[at].is_empty() { "" } else { "check" },
-    ]
-    if max(scored.sheet.pupil.char_count(), code.char_count()) > max_aligned_chars {
-      overlong[rows.size] = unicode.format_table([row], [])
+  for row in take body {
+    if row.is_overlong {
+      overlong[rows.size] = unicode.format_table([row.cells], [])
       rows.push([])
     } else {
-      rows.push(row)
+      rows.push(row.cells)
     }
   }
 
-  aligned = unicode.format_table(rows, [:right, :right, :left, :right, :right, :right, :right])
-  var text = "RESULTS\n"
+  aligned = unicode.format_table(rows, alignments + [:left, :right, :right, :right, :right])
+  var text = ""
   for at, line in aligned.lines() { text.add(overlong.get(at) else "{line}\n") }
   text
 }

@@ -102,7 +102,6 @@ pub spec fn is_in_listing_order(ranked: [Scored]) -> Bool {
   }
 }
 
-// A tie shares a place and uses up the next ones, as in 1, 2, 2, 4.
 fn assign_places(ranked: [Scored]) -> List<Standing> {
   proved require every later in 0..ranked.size {
     every earlier in 0..later { ranked[earlier].score >= ranked[later].score }
@@ -112,16 +111,20 @@ fn assign_places(ranked: [Scored]) -> List<Standing> {
   claim are_places_fair(result)
   claim are_places_exact(result)
 
-  var standings = List<Standing>()
-  for at, scored in ranked {
-    place = if standings.last() is some(above) and above.scored.score == scored.score {
-      above.place
-    } else {
-      at + 1
-    }
+  places = places_of(ranked.map(scored => scored.score))
+  List.filled_by(ranked.size, at => Standing { place: places[at], scored: ranked[at] })
+}
 
-    standings.push(Standing { place, scored })
+// A tie shares a place and uses up the next ones, as in 1, 2, 2, 4.
+pub fn places_of(scores: [Int]) -> List<Int> {
+  proved require every later in 0..scores.size {
+    every earlier in 0..later { scores[earlier] >= scores[later] }
   }
 
-  standings
+  var places = List<Int>()
+  for at, score in scores {
+    places.push(if at > 0 and scores[at - 1] == score { places[at - 1] } else { at + 1 })
+  }
+
+  places
 }

@@ -17,3 +17,4 @@ test "a tie uses up the next place, and is listed by pupil number" {
 }
 
 expect ranking([]) == []
+expect places_of([9, 7, 7, 7, 0, 0]) == [1, 2, 2, 2, 5, 5]

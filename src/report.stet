@@ -4,6 +4,7 @@ import printf
 import unicode { Align }
 import ./attendance { Missing }
 import ./contests { Contest }
+import ./groups
 import ./marks
 import ./mixups { MinGain, Mixup }
 import ./rosters { Roster }
@@ -34,7 +35,11 @@ pub fn render(contest: Contest, batch: Batch, roster: Roster?, min_gain: MinGain
   }
 
   if not ranked.is_empty() {
-    sections.push(results(contest, ranked, flags))
+    match roster {
+      some(listed) => sections.append(results_by_group(contest, listed, ranked, flags))
+      none => sections.push(results(contest, ranked, flags))
+    }
+
     sections.push(wrong_answers(contest, ranked))
     sections.push(sheets_to_check(contest, roster, ranked, flags, min_gain))
   }
@@ -84,9 +89,10 @@ fn no_scored_sheet(roster: Roster, missing: [Missing]) -> Text {
 // The input may hold characters that a terminal would act on.
 fn safe_line(line: Str) -> Text { printf.replace_control_chars(line) + "\n" }
 
-// A pupil number or a booklet code that's longer than this doesn't widen its column, since every
-// other row would be padded to match.
+// A pupil number, a booklet code or a name that's longer than its limit doesn't widen its column,
+// since every other row would be padded to match.
 const max_aligned_chars = 30
+const max_aligned_name_chars = 60
 
 // `flags` has the reasons to check each sheet in `ranked`.
 fn results(contest: Contest, ranked: [Standing], flags: [List<Text>]) -> Text {
@@ -99,6 +105,56 @@ fn results(contest: Contest, ranked: [Standing], flags: [List<Text>]) -> Text {
   })
 
   "RESULTS\n" + result_table(["Place", "Pupil"], [:right, :right], rows)
+}
+
+// Returns a section for each table that has a sheet.
+fn results_by_group(
+  contest: Contest,
+  roster: Roster,
+  ranked: [Standing],
+  flags: [List<Text>],
+) -> List<Text> {
+  require flags.size == ranked.size
+  proved require are_scored(contest, ranked)
+
+  tables = groups.divide(roster, ranked)
+  var sections = List<Text>()
+  for group, entries in tables.by_group {
+    if entries.is_empty() { continue }
+    rows = entries.map(entry => {
+      named_row(contest, roster, ranked[entry.at], flags[entry.at], "{entry.place}")
+    })
+
+    sections.push(named_table("group {roster.groups[group]}", rows))
+  }
+
+  if not tables.unlisted.is_empty() {
+    rows = tables.unlisted.map(at => named_row(contest, roster, ranked[at], flags[at], "-"))
+    sections.push(named_table("not on the roster", rows))
+  }
+
+  sections
+}
+
+fn named_row(
+  contest: Contest,
+  roster: Roster,
+  standing: Standing,
+  reasons: [Text],
+  place: Str,
+) -> ResultRow {
+  proved require standings.is_scored_as_marked(contest, standing.scored)
+
+  number = standing.scored.sheet.pupil
+  name: Str = roster.find(number)?.name else "-"
+  var row = result_row(contest, standing.scored, reasons, [place, "{standing.place}", number, name])
+  if name.char_count() > max_aligned_name_chars { row.is_overlong = true }
+  row
+}
+
+fn named_table(heading: Str, take rows: List<ResultRow>) -> Text {
+  safe_line("RESULTS, {heading}")
+    + result_table(["Place", "Overall", "Pupil", "Name"], [:right, :right, :right, :left], rows)
 }
 
 data ResultRow { cells: List<Text>, is_overlong: Bool }

@@ -239,15 +239,23 @@ test "refuses a contest file that isn't UTF-8, even in a comment" with scenarios
 }
 
 // Runs the command on a drawn contest, checks all that it prints, and returns the report.
-fn check_drawn_contest(seed: Int, min_gain: SmallGain?) -> Text {
+fn check_drawn_contest(seed: Int, min_gain: SmallGain?, has_roster: Bool) -> Text {
   var rng = random.new(seed)
   contest = model.draw_model(edit rng)
   batch = report_model.draw_batch(edit rng, contest)
   write_file("drawn", contest.file)
-  option = if min_gain is some(gain) { " --min-gain {gain}" } else { "" }
-  result = run_command("drawn{option}", input: batch.file)
+  var options: Text = if min_gain is some(gain) { " --min-gain {gain}" } else { "" }
+  var register: report_model.Register? = none
+  if has_roster {
+    drawn = report_model.draw_register(edit rng)
+    write_file("roster", saved_in_parts(edit rng, drawn.file))
+    options.add(" --roster roster")
+    register = drawn
+  }
 
-  report_model.expect_report(result.stdout, contest, batch, min_gain)
+  result = run_command("drawn{options}", input: batch.file)
+
+  report_model.expect_report(result.stdout, contest, batch, register, min_gain)
   expect (result.exit_code, result.stderr) == match batch.refused.size {
     0 => (0, "")
     else => (1, "scorer: lines that couldn't be scored: {batch.refused.size}\n")
@@ -258,7 +266,12 @@ fn check_drawn_contest(seed: Int, min_gain: SmallGain?) -> Text {
 
 test "prints the report that marking by hand gives" (seed: Int, min_gain: SmallGain?)
     with scenarios {
-  with_tool(() => { _ = check_drawn_contest(seed, min_gain) })
+  with_tool(() => { _ = check_drawn_contest(seed, min_gain, has_roster: false) })
+}
+
+test "prints the report that ranking each group by hand gives" (seed: Int, min_gain: SmallGain?)
+    with scenarios {
+  with_tool(() => { _ = check_drawn_contest(seed, min_gain, has_roster: true) })
 }
 
 // Cuts the text into files at some of its line ends, saves each as some editor would, and joins
@@ -317,7 +330,9 @@ test "drawn contests reach each thing that a report can say" with scenarios {
   with_tool(() => {
     var reports = ""
     for seed in 0..60 {
-      reports.add(check_drawn_contest(seed, SmallGain.of(seed % 5)))
+      for has_roster in [false, true] {
+        reports.add(check_drawn_contest(seed, SmallGain.of(seed % 5), has_roster))
+      }
     }
 
     phrases: List<Str> = [
@@ -337,6 +352,13 @@ test "drawn contests reach each thing that a report can say" with scenarios {
       "With row ",
       "With rows ",
       "None.",
+      "Roster: 0 listed",
+      " 0 with no scored sheet",
+      "no sheet.",
+      "wasn't scored.",
+      "RESULTS, group JUNIORS",
+      "RESULTS, not on the roster",
+      "It isn't on the roster.\n  Wrong",
     ]
     expect phrases.filter(phrase => not reports.contains(phrase)) == []
   })

@@ -69,12 +69,44 @@ fn letter(at: Size) -> Str { letters[at..at + 1] }
 
 fn counted(count: Int, noun: Str) -> Text { "{count} {noun}{if count == 1 { "" } else { "s" }}" }
 
+// `written` is `number` as the roster has it, and `group` is as it was first written.
+data Child { number: Int, written: Text, group: Text, name: Text }
+
+pub data Register { file: Text, children: List<Child> }
+
+// Lists none, some or all of the numbers that a drawn batch may have, in any order.
+pub fn draw_register(edit rng: random.Rng) -> Register {
+  groups: List<Text> = ["Juniors", "JUNIORS", "juniors", "5", "b", "B", "Élèves", "élèves"]
+  words: List<Text> = ["Anna", "Lee", "Иван", "李", "#", "7"]
+  var register = Register { file: "", children: [] }, numbers = List.filled_by(13, at => at)
+  rng.shuffle(edit numbers)
+  for number in numbers[..rng.below(14)] {
+    written = "0".repeat(rng.below(3)) + "{number}"
+    typed = groups[rng.below(groups.size)]
+    name = List.filled_by(1 + rng.below(3), _ => words[rng.below(words.size)])
+    if rng.chance(0.1) { register.file.add(" \t\n") }
+    register.file.add("{written}\t{typed} {name.join(" \t")}\n")
+
+    earlier = register.children.first_where(child => child.group.equals_no_case_ascii(typed))
+    group: Text = earlier?.group else typed
+    register.children.push(Child { number, written, group, name: name.join(" ") })
+  }
+
+  register
+}
+
 // The ways that one line of the report may read. There's only one, unless shifts tie.
 type Readings = List<Text>
 
-pub fn expect_report(report: Str, contest: Model, batch: Batch, min_gain: Int?) {
+pub fn expect_report(
+  report: Str,
+  contest: Model,
+  batch: Batch,
+  register: Register?,
+  min_gain: Int?,
+) {
   printed = report.lines().map(line => squeezed(line))
-  expected = report_by_hand(contest, batch, min_gain else default_gain(contest))
+  expected = report_by_hand(contest, batch, register, min_gain else default_gain(contest))
   for at, readings in expected {
     allowed = readings.map(line => squeezed(line))
     line = printed.get(at) else "(the end)"
@@ -95,38 +127,58 @@ fn default_gain(contest: Model) -> Int {
   }
 }
 
-fn report_by_hand(contest: Model, batch: Batch, min_gain: Int) -> List<Readings> {
+fn report_by_hand(
+  contest: Model,
+  batch: Batch,
+  register: Register?,
+  min_gain: Int,
+) -> List<Readings> {
   withdrawn = contest.master.count(((accepted, _)) => accepted == "")
   full_marks = contest.master.sum(((accepted, points)) => if accepted == "" { 0 } else { points })
   var lines: List<Text> = [
     "{counted(batch.papers.size, "sheet")} scored, {batch.refused.size} not scored. "
       + "{counted(contest.master.size, "question")}, {withdrawn} withdrawn. Full marks: {full_marks}.",
   ]
+  if register is some(known) { lines.push(roster_line(known, batch.papers)) }
   if not batch.refused.is_empty() { lines.append(["", "NOT SCORED"]) }
   for (line, text, reason) in batch.refused { lines.append(["Line {line}: {text}", reason]) }
+  if register is some(known) { lines.append(missing_lines(known, batch)) }
   if batch.papers.is_empty() { return lines.map(line => only(line)) }
 
   ranked = batch.papers.sorted_by(paper => (-marked(contest, paper).1, paper.number, paper.line))
-  lines.append(["", "RESULTS", "Place Pupil Booklet Score Right Blank Double In master order"])
-  var to_check = List<Readings>()
+  var to_check = List<Readings>(), rests = List<Text>()
   for paper in ranked {
     (right, score) = marked(contest, paper)
-    place = 1 + ranked.count(other => marked(contest, other).1 > score)
-    flags = repeat_flags(batch.papers, paper) + mixup_flags(contest, paper, min_gain)
+    var flags = List<Readings>(), who = copy paper.pupil
+    if register is some(known) {
+      match child_for(known, paper) {
+        some(child) => who.add(" {child.name}")
+        none => flags.push(only("Wrong pupil number? It isn't on the roster."))
+      }
+    }
+
+    flags.append(repeat_flags(batch.papers, paper) + mixup_flags(contest, paper, min_gain))
     code = codes[paper.booklet]
-    lines.push(
-      "{place} {paper.pupil} {code} {score} {right} {paper.answers.count(".")} "
+    rests.push(
+      "{code} {score} {right} {paper.answers.count(".")} "
         + "{paper.answers.count("*")} {in_master_order(contest, paper).join("")} "
         + if flags.is_empty() { "" } else { "check" }
     )
 
     if flags.is_empty() { continue }
     to_check.push(
-      only(
-        "Pupil {paper.pupil} (line {paper.line}, booklet {code}) has {right} right and scores {score}."
-      )
+      only("Pupil {who} (line {paper.line}, booklet {code}) has {right} right and scores {score}.")
     )
     to_check.append(flags)
+  }
+
+  if register is some(known) {
+    lines.append(group_tables(contest, known, ranked, rests))
+  } else {
+    lines.append(["", "RESULTS", "Place Pupil {last_titles}"])
+    for at, paper in ranked {
+      lines.push("{place_among(contest, ranked, paper)} {paper.pupil} {rests[at]}")
+    }
   }
 
   lines.append(["", "POPULAR WRONG ANSWERS, in the master lettering"])
@@ -139,6 +191,62 @@ fn report_by_hand(contest: Model, batch: Batch, min_gain: Int) -> List<Readings>
   )
   if to_check.is_empty() { lines.push("None.") }
   lines.map(line => only(line)) + to_check
+}
+
+const last_titles: Str = "Booklet Score Right Blank Double In master order"
+
+fn place_among(contest: Model, papers: [Paper], paper: Paper) -> Int {
+  1 + papers.count(other => marked(contest, other).1 > marked(contest, paper).1)
+}
+
+fn child_for(register: Register, paper: Paper) -> Child? {
+  register.children.first_where(child => child.number == paper.number)
+}
+
+fn absent(register: Register, papers: [Paper]) -> List<Child> {
+  register.children.filter(child => papers.all(paper => paper.number != child.number))
+}
+
+fn roster_line(register: Register, papers: [Paper]) -> Text {
+  "Roster: {register.children.size} listed, {absent(register, papers).size} with no scored sheet. "
+    + "Sheets not on it: {papers.count(paper => child_for(register, paper) is none)}."
+}
+
+fn missing_lines(register: Register, batch: Batch) -> List<Text> {
+  var lines = List<Text>()
+  for child in absent(register, batch.papers) {
+    if lines.is_empty() { lines.append(["", "NO SCORED SHEET"]) }
+    own = batch.refused.filter(((_, text, _)) => text.cut(' ').0.to_int() == child.number)
+    why = if own.is_empty() { "no sheet" } else { "line {own[0].0} wasn't scored" }
+    lines.push("Pupil {child.written} {child.name} (group {child.group}): {why}.")
+  }
+
+  lines
+}
+
+// `rests` has each paper's row, from the booklet on.
+fn group_tables(contest: Model, register: Register, ranked: [Paper], rests: [Text]) -> List<Text> {
+  var headings = List<Text>(), lines = List<Text>()
+  for child in register.children { headings.push_unique(heading_for(child)) }
+  for heading in headings + [heading_for(none)] {
+    members = ranked.filter(paper => heading_for(child_for(register, paper)) == heading)
+    if members.is_empty() { continue }
+    lines.append(["", heading, "Place Overall Pupil Name {last_titles}"])
+    for at, paper in ranked {
+      if not members.has(paper) { continue }
+      shared = "{place_among(contest, ranked, paper)} {paper.pupil}"
+      lines.push(match child_for(register, paper) {
+        some(child) => "{place_among(contest, members, paper)} {shared} {child.name} {rests[at]}"
+        none => "- {shared} - {rests[at]}"
+      })
+    }
+  }
+
+  lines
+}
+
+fn heading_for(child: Child?) -> Text {
+  if child is some(listed) { "RESULTS, group {listed.group}" } else { "RESULTS, not on the roster" }
 }
 
 fn only(line: Str) -> Readings { [line] }

@@ -678,3 +678,60 @@ test "a name of over 60 characters isn't lined up" with scenarios {
       """
   })
 }
+
+test "with an empty roster, every sheet is unlisted" with scenarios {
+  with_tool(() => {
+    expect report_with(each("", "\u{feff}", "\r\n \t\n"), "1 Red BDAAC\n").contains("""
+      Roster: 0 listed, 0 with no scored sheet. Sheets not on it: 1.
+
+      RESULTS, not on the roster
+      Place  Overall  Pupil  Name  Booklet  Score  Right  Blank  Double  In master order
+          -        1      1  -     Red         10      4      0       0  BDAAC            check
+
+      """)
+  })
+}
+
+test "names are lined up by the room that they take on the screen" with scenarios {
+  with_tool(() => {
+    roster = "1 A 李小龍\n2 A Zoe\u{308} Wu\n3 A Иван\n"
+    expect report_with(roster, "1 Red BDAAC\n2 Red BDAAC\n3 Red BDAAC\n").contains("""
+      Place  Overall  Pupil  Name    Booklet  Score  Right  Blank  Double  In master order
+          1        1      1  李小龍  Red         10      4      0       0  BDAAC
+          1        1      2  Zoe\u{308} Wu  Red         10      4      0       0  BDAAC
+          1        1      3  Иван    Red         10      4      0       0  BDAAC
+
+      """)
+  })
+}
+
+test "a name of up to 60 characters is lined up, in any alphabet" with scenarios {
+  with_tool(() => {
+    letter = each("a", "я")
+    expect report_with("1 A {letter.repeat(60)}", "1 Red BDAAC")
+      .contains("Pupil  {"Name".pad_end(60)}  Booklet")
+    expect report_with("1 A {letter.repeat(61)}", "1 Red BDAAC").contains("Pupil  Name  Booklet")
+  })
+}
+
+test "a long pupil number isn't lined up in a group's table, or in the last" with scenarios {
+  with_tool(() => {
+    zeros = "0".repeat(30)
+    report = report_with("1 A Bo", "{zeros}1 Red BDAAC\n{zeros}2 Red BDAAC")
+    expect report.contains("order\n1  1  {zeros}1  Bo  Red  10  4  0  0  BDAAC\n")
+    expect report.contains("order\n-  1  {zeros}2  -  Red  10  4  0  0  BDAAC  check\n")
+  })
+}
+
+test "no control character gets from a name or a group to the report" with scenarios {
+  with_tool(() => {
+    odd = each("\u{1b}", "\u{0}", "\u{b}", "\u{7f}", "\u{9b}", "\u{2028}", "\u{202e}")
+    roster = "1 G{odd} A{odd}\n2 G{odd} B{odd}\n3 G{odd} {"C".repeat(60)}{odd}\n"
+    report = report_with(roster, "1 Red DCDAC\n3 Red BDAAC\n")
+    expect not report.contains(odd)
+    expect report.contains("Pupil 2 B\u{fffd} (group G\u{fffd}): no sheet.\n")
+    expect report.contains("RESULTS, group G\u{fffd}\n")
+    expect report.contains("1  A\u{fffd}    Red") and report.contains("CC\u{fffd}  Red")
+    expect report.contains("Pupil 1 A\u{fffd} (line 1")
+  })
+}

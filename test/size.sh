@@ -44,5 +44,36 @@ try_size() {
   cmp expected printed
 }
 
+# Checks the last contest and sheets again, with a roster of $1 pupils in $2 groups. It leaves out
+# every tenth number, and lists as many pupils who have no sheet.
+try_roster() {
+  awk -v pupils="$1" -v groups="$2" 'BEGIN {
+    for (p = 0; p < pupils; p++) {
+      number = p % 10 == 9 ? pupils + p : p
+      print number, "G" p % groups, "Child" number
+    }
+  }' > roster
+
+  start=$(date +%s)
+  "$PROGRAM" --roster roster contest sheets > out
+  echo "$1 pupils in $2 groups took $(( $(date +%s) - start )) s"
+  absent=$(($1 / 10))
+  grep -qx "Roster: $1 listed, $absent with no scored sheet. Sheets not on it: $absent." out
+  [ "$(grep -c ': no sheet.$' out)" = "$absent" ]
+
+  awk 'FILENAME == "roster" { group[$1] = $2; next }
+    !($2 in group) { print "roster", "-", $1, $2, "-", $3, $4; next }
+    {
+      g = group[$2]
+      if (++seen[g] == 1 || $4 != above[g]) { place[g] = seen[g]; above[g] = $4 }
+      print g, place[g], $1, $2, "Child" $2, $3, $4
+    }' roster expected | sort > expected_by_group
+  awk '/^RESULTS/ { g = $NF; next } /^Place/ { on = 1; next } NF == 0 { on = 0 }
+    on { print g, $1, $2, $3, $4, $5, $6 }' out | sort > printed
+  cmp expected_by_group printed
+}
+
 try_size 100000 30
+try_roster 100000 3
+try_roster 100000 100000
 try_size 500 5000

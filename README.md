@@ -47,6 +47,36 @@ Each line has a pupil number, a booklet code and one character for each row of t
 letter, `.` or `-` for a blank, or `*` for a double mark. Letters and codes can be in either case.
 A line that doesn't fit is listed as not scored, with the reason, and the others are still scored.
 
+## The roster
+To rank by group, and to catch lost sheets and mistyped pupil numbers, add a roster:
+
+    out/scorer --roster example/roster.txt example/contest.txt example/sheets.txt
+
+Each line has a pupil number, a one-word group and a name, separated by spaces or tabs:
+
+    101 Seniors Ben Okafor
+    104 Juniors Anna Marie Lee
+
+The letters A to Z in a group can be in either case, and 007 is the same pupil as 7. There are no
+comments. If a line has fewer than three words, a number that isn't all digits or an earlier line's
+number, the command names that line, prints no report and exits with 2.
+
+The example prints [example/roster_report.txt](example/roster_report.txt), which includes:
+
+    Roster: 6 listed, 1 with no scored sheet. Sheets not on it: 1.
+
+    NO SCORED SHEET
+    Pupil 108 Omar Aziz (group Seniors): no sheet.
+
+    RESULTS, group Seniors
+    Place  Overall  Pupil  Name        Booklet  Score  Right  Blank  Double  In master order
+        1        1    101  Ben Okafor  Red         39     10      0       0  BDAACBADABBD
+        2        3    103  Dev Rao     Green       20      6      2       1  BDAA*BBDCB..
+
+Place is within the group, and Overall is among all scored sheets. A sheet whose number isn't on the
+roster, like 106 in the example, is still scored. It goes in a last table, and is flagged. A missing
+or unlisted pupil doesn't change the exit code.
+
 ## Flags
 A sheet is flagged if another booklet, or moving one run of its marks up or down a row, would get
 enough more answers right. That's 5 for 11 to 16 questions that count, 6 for 17 to 24, and 7 for 25

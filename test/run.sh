@@ -20,6 +20,10 @@ diff "$example/report.txt" out
 cat "$example/sheets.txt" | expect_exit 0 "$PROGRAM" "$example/contest.txt" > out
 diff "$example/report.txt" out
 
+expect_exit 0 "$PROGRAM" --roster "$example/roster.txt" "$example/contest.txt" \
+  "$example/sheets.txt" > out
+diff "$example/roster_report.txt" out
+
 echo '101 Red ABC' | expect_exit 1 "$PROGRAM" "$example/contest.txt" > out
 grep -q 'expected 12 answers, but found 3' out
 

@@ -75,6 +75,8 @@ fn not_scored(contest: Contest, rejected: [Rejected]) -> Text {
 }
 
 fn no_scored_sheet(roster: Roster, missing: [Missing]) -> Text {
+  proved require every each in missing { each.pupil.group < roster.groups.size }
+
   var text = "NO SCORED SHEET\n"
   for each in missing {
     pupil = each.pupil
@@ -116,6 +118,7 @@ fn results_by_group(
 ) -> List<Text> {
   require flags.size == ranked.size
   proved require are_scored(contest, ranked)
+  proved require standings.is_in_listing_order(ranked.map(standing => standing.scored))
 
   tables = groups.divide(roster, ranked)
   var sections = List<Text>()

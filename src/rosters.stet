@@ -12,6 +12,9 @@ pub type Roster {
   pupil_positions: Map<PupilKey, Size> = Map(),
   group_positions: Map<Text, Size> = Map(),  // The keys are in lowercase.
 }
+  claim every pupil in @pupils { pupil.group < @groups.size }
+  claim every _, at in @pupil_positions { at < @pupils.size }
+  claim every _, at in @group_positions { at < @groups.size }
 
 pub fn Roster.find(self, number: Str) -> read Pupil? {
   @pupils[try @pupil_positions.get(key_of(number))]
@@ -26,6 +29,8 @@ pub table Problem | message: LogLine {
 }
 
 pub fn parse_lines(lines: [Str]) -> Roster {
+  claim terminates
+
   var roster = Roster {}
   for at, text in lines {
     if text.is_blank() { continue }

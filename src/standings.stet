@@ -121,6 +121,9 @@ pub fn places_of(scores: [Int]) -> List<Int> {
     every earlier in 0..later { scores[earlier] >= scores[later] }
   }
 
+  claim result.size == scores.size
+  claim every at, place in result { place == 1 + scores.count(score => score > scores[at]) }
+
   var places = List<Int>()
   for at, score in scores {
     places.push(if at > 0 and scores[at - 1] == score { places[at - 1] } else { at + 1 })

@@ -1,22 +1,42 @@
 // Finds the pupils on the roster who have no scored sheet.
 
 import ./rosters { Pupil, Roster }
-import ./sheets { Batch, PupilKey, Rejected, key_of }
+import ./sheets { Batch, PupilKey, Rejected, Sheet, key_of }
 
 // `unscored_line` is the first line that wasn't scored, and whose first word is the pupil's number.
 pub data Missing { pupil: Pupil, unscored_line: Int? }
 
+pub spec fn has_sheet(pupil: Pupil, scored: [Sheet]) -> Bool {
+  any sheet in scored { sheet.pupil_key() == key_of(pupil.number) }
+}
+
+spec fn first_line_with(key: PupilKey, rejected: [Rejected]) -> Int? {
+  rejected.first_where(each => each.text.words().list() is [word, ..] and key_of(word) == key)?.line
+}
+
 // Lists them in the roster's order.
 pub fn missing(roster: Roster, batch: Batch) -> List<Missing> {
+  claim result.map(each => each.pupil)
+    == roster.pupils.filter(pupil => not has_sheet(pupil, batch.sheets))
+  claim every each in result {
+    each.unscored_line == first_line_with(key_of(each.pupil.number), batch.rejected)
+  }
+
   scored = sheets.lines_by_pupil(batch.sheets)
   unscored = first_lines(batch.rejected)
-  roster.pupils
-    .filter(pupil => not scored.has(key_of(pupil.number)))
-    .map(pupil => Missing { pupil, unscored_line: unscored.get(key_of(pupil.number)) })
+  absent = roster.pupils.filter(pupil => not scored.has(key_of(pupil.number)))
+  prove every pupil in roster.pupils {
+    scored.has(key_of(pupil.number)) == has_sheet(pupil, batch.sheets)
+  }
+
+  prove absent == roster.pupils.filter(pupil => not has_sheet(pupil, batch.sheets))
+  absent.map(pupil => Missing { pupil, unscored_line: unscored.get(key_of(pupil.number)) })
 }
 
 // A first word that isn't a number has a key too, which no pupil has.
 fn first_lines(rejected: [Rejected]) -> Map<PupilKey, Int> {
+  claim every key: PupilKey { result.get(key) == first_line_with(key, rejected) }
+
   var lines = Map<PupilKey, Int>()
   for each in rejected {
     [word, ..] = each.text.words().list() else continue

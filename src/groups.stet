@@ -1,5 +1,7 @@
 // Divides the results among the roster's groups, and gives each sheet a place in its own.
 
+part proofs/places
+
 import ./rosters { Roster }
 import ./standings { Standing }
 
@@ -10,6 +12,32 @@ pub data Entry { at: Size, place: Int }
 // positions of the sheets that aren't on the roster. All keep the order of the overall results.
 pub data Tables { by_group: List<List<Entry>>, unlisted: List<Size> }
 
+spec fn group_of(roster: Roster, standing: Standing) -> Size? {
+  roster.find(standing.scored.sheet.pupil)?.group
+}
+
+// The positions of the group's sheets, or for none, of those that aren't on the roster.
+spec fn members_of(roster: Roster, ranked: [Standing], group: Size?) -> [Int] {
+  range_list(0, ranked.size).filter(at => group_of(roster, ranked[at]) == group)
+}
+
+spec fn higher_in(roster: Roster, ranked: [Standing], group: Size, score: Int) -> Int {
+  ranked.count(other => group_of(roster, other) == group and other.scored.score > score)
+}
+
+// True if each place is one more than the number of higher scores in the group.
+spec fn are_places_exact(
+  roster: Roster,
+  ranked: [Standing],
+  group: Size,
+  entries: [Entry],
+) -> Bool {
+  every entry in entries {
+    entry.at < ranked.size
+      and entry.place == 1 + higher_in(roster, ranked, group, ranked[entry.at].scored.score)
+  }
+}
+
 pub fn divide(roster: Roster, ranked: [Standing]) -> Tables {
   proved require standings.is_in_listing_order(ranked.map(standing => standing.scored))
   claim result.by_group.size == roster.groups.size
@@ -19,10 +47,22 @@ pub fn divide(roster: Roster, ranked: [Standing]) -> Tables {
 
   claim every at in result.unlisted { at < ranked.size }
 
+  // Each table has just its own sheets, once each and in the overall order.
+  claim result.unlisted == members_of(roster, ranked, none)
+  claim every group, entries in result.by_group {
+    entries.map(entry => entry.at) == members_of(roster, ranked, group)
+  }
+
+  claim every group, entries in result.by_group { are_places_exact(roster, ranked, group, entries) }
+
   var members = List.filled(roster.groups.size, List<Size>()), unlisted = List<Size>()
   for at, standing in ranked {
     invariant members.size == roster.groups.size
     invariant every positions in members { rise_below(positions, at) }
+    invariant unlisted == range_list(0, at).filter(done => group_of(roster, ranked[done]) is none)
+    invariant every group, positions in members {
+      positions == range_list(0, at).filter(done => group_of(roster, ranked[done]) == group)
+    }
 
     match roster.find(standing.scored.sheet.pupil) {
       some(pupil) => members[pupil.group].push(at)
@@ -30,7 +70,22 @@ pub fn divide(roster: Roster, ranked: [Standing]) -> Tables {
     }
   }
 
-  Tables { by_group: members.map(positions => with_places(ranked, positions)), unlisted }
+  by_group = members.map(positions => with_places(ranked, positions))
+  prove every group, entries in by_group { are_places_exact(roster, ranked, group, entries) } by {
+    places_among_members(roster, ranked, group, members[group], entries)
+  }
+
+  Tables { by_group, unlisted }
+}
+
+spec fn are_placed_among(ranked: [Standing], positions: [Size], entries: [Entry]) -> Bool {
+  every entry in entries {
+    entry.at < ranked.size
+      and entry.place
+        == 1 + positions.count(
+          at => ranked.get(at) is some(other) and other.scored.score > ranked[entry.at].scored.score
+        )
+  }
 }
 
 spec fn rise_below(positions: [Size], end: Int) -> Bool {
@@ -43,6 +98,7 @@ fn with_places(ranked: [Standing], positions: [Size]) -> List<Entry> {
   proved require standings.is_in_listing_order(ranked.map(standing => standing.scored))
   proved require rise_below(positions, ranked.size)
   claim result.map(entry => entry.at) == positions
+  claim are_placed_among(ranked, positions, result)
 
   places = standings.places_of(positions.map(at => ranked[at].scored.score))
   List.filled_by(positions.size, row => Entry { at: positions[row], place: places[row] })

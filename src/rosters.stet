@@ -13,10 +13,25 @@ pub type Roster {
   group_positions: Map<Text, Size> = Map(),  // The keys are in lowercase.
 }
   claim every pupil in @pupils { pupil.group < @groups.size }
-  claim every _, at in @pupil_positions { at < @pupils.size }
+  claim every pupil in @pupils { sheets.is_all_digits(pupil.number) }
+
+  // Each pupil is found under their own number and no other, so no two have the same one.
+  claim every at, pupil in @pupils { @pupil_positions.get(key_of(pupil.number)) == at }
+  claim every key, at in @pupil_positions {
+    at < @pupils.size and key_of(@pupils[at].number) == key
+  }
+
   claim every _, at in @group_positions { at < @groups.size }
 
 pub fn Roster.find(self, number: Str) -> read Pupil? {
+  claim if result is some(found) {
+    @pupils.has(found) and key_of(found.number) == key_of(number)
+  }
+
+  claim every pupil in @pupils {
+    if key_of(pupil.number) == key_of(number) { result == pupil }
+  }
+
   @pupils[try @pupil_positions.get(key_of(number))]
 }
 

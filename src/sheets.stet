@@ -212,6 +212,9 @@ pub fn lines_by_pupil(sheets: [Sheet]) -> Map<PupilKey, List<Int>> {
   }
 
   claim every sheet in sheets { result.has(sheet.pupil_key()) }
+  claim every key, _ in result {
+    any sheet in sheets { sheet.pupil_key() == key }
+  }
 
   var lines = Map<PupilKey, List<Int>>()
   for sheet in sheets { lines.get_or_insert(sheet.pupil_key(), []).push(sheet.line) }

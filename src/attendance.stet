@@ -1,7 +1,9 @@
 // Finds the pupils on the roster who have no scored sheet.
 
+import ./groups
 import ./rosters { Pupil, Roster }
 import ./sheets { Batch, PupilKey, Rejected, Sheet, key_of }
+import ./standings { Standing }
 
 // `unscored_line` is the first line that wasn't scored, and whose first word is the pupil's number.
 pub data Missing { pupil: Pupil, unscored_line: Int? }
@@ -31,6 +33,39 @@ pub fn missing(roster: Roster, batch: Batch) -> List<Missing> {
 
   prove absent == roster.pupils.filter(pupil => not has_sheet(pupil, batch.sheets))
   absent.map(pupil => Missing { pupil, unscored_line: unscored.get(key_of(pupil.number)) })
+}
+
+// No child is overlooked, and none is both ranked and said to have no scored sheet.
+pub proof fn every_pupil_is_ranked_or_missing(
+  roster: Roster,
+  batch: Batch,
+  ranked: [Standing],
+  pupil: Pupil,
+) {
+  require roster.pupils.has(pupil)
+  require is_permutation(ranked.map(standing => standing.scored.sheet), batch.sheets)
+  require standings.is_in_listing_order(ranked.map(standing => standing.scored))
+
+  claim if groups.divide(roster, ranked) returns tables {
+    if missing(roster, batch) returns absent {
+      absent.any(each => each.pupil == pupil) != tables.by_group[pupil.group].any(
+        entry => ranked[entry.at].scored.sheet.pupil_key() == key_of(pupil.number)
+      )
+    }
+  }
+
+  key = key_of(pupil.number)
+  permutation_has_same_items(ranked.map(standing => standing.scored.sheet), batch.sheets)
+  prove has_sheet(pupil, batch.sheets)
+    == ranked.any(standing => standing.scored.sheet.pupil_key() == key)
+  if missing(roster, batch) returns absent {
+    prove absent.any(each => each.pupil == pupil) == absent.map(each => each.pupil).has(pupil)
+    prove absent.any(each => each.pupil == pupil) == not has_sheet(pupil, batch.sheets)
+  }
+
+  if ranked.find_where(standing => standing.scored.sheet.pupil_key() == key) is some(at) {
+    groups.sheet_is_in_own_table(roster, ranked, at, pupil)
+  }
 }
 
 // A first word that isn't a number has a key too, which no pupil has.

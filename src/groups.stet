@@ -2,7 +2,8 @@
 
 part proofs/places
 
-import ./rosters { Roster }
+import ./rosters { Pupil, Roster }
+import ./sheets
 import ./standings { Standing }
 
 // `at` is the sheet's position in the overall results, and `place` is within its group.
@@ -76,6 +77,52 @@ pub fn divide(roster: Roster, ranked: [Standing]) -> Tables {
   }
 
   Tables { by_group, unlisted }
+}
+
+// No sheet vanishes from the results, and none can win a prize twice.
+pub proof fn every_sheet_is_in_one_table(roster: Roster, ranked: [Standing], at: Size) {
+  require at < ranked.size
+  require standings.is_in_listing_order(ranked.map(standing => standing.scored))
+
+  claim if divide(roster, ranked) returns tables {
+    tables.by_group.sum(entries => entries.count(entry => entry.at == at))
+        + tables.unlisted.count(each => each == at)
+      == 1
+  }
+
+  if divide(roster, ranked) returns tables {
+    own = group_of(roster, ranked[at])
+    count_in_members(roster, ranked, none, at, ranked.size)
+    prove tables.unlisted.count(each => each == at) == Int(own is none)
+    prove every group, entries in tables.by_group {
+      entries.count(entry => entry.at == at) == Int(own == group)
+    } by {
+      count_in_members(roster, ranked, group, at, ranked.size)
+      prove entries.count(entry => entry.at == at)
+        == entries.map(entry => entry.at).count(each => each == at)
+    }
+
+    count_in_tables(tables.by_group, own, at)
+  }
+}
+
+// A sheet that has a pupil's number is in the table of that pupil's group.
+pub proof fn sheet_is_in_own_table(roster: Roster, ranked: [Standing], at: Size, pupil: Pupil) {
+  require at < ranked.size, roster.pupils.has(pupil)
+  require ranked[at].scored.sheet.pupil_key() == sheets.key_of(pupil.number)
+  require standings.is_in_listing_order(ranked.map(standing => standing.scored))
+
+  claim if divide(roster, ranked) returns tables {
+    tables.by_group[pupil.group].any(entry => entry.at == at)
+  }
+
+  if divide(roster, ranked) returns tables {
+    entries = tables.by_group[pupil.group]
+    prove group_of(roster, ranked[at]) == pupil.group
+    count_in_members(roster, ranked, pupil.group, at, ranked.size)
+    prove entries.map(entry => entry.at).count(each => each == at) == 1
+    prove entries.count(entry => entry.at == at) == 1
+  }
 }
 
 spec fn are_placed_among(ranked: [Standing], positions: [Size], entries: [Entry]) -> Bool {

@@ -21,7 +21,9 @@ pub type Roster {
     at < @pupils.size and key_of(@pupils[at].number) == key
   }
 
-  claim every _, at in @group_positions { at < @groups.size }
+  // The same goes for the groups, so no two differ only in the case of A to Z.
+  claim every at, group in @groups { @group_positions.get(group.lower_ascii()) == at }
+  claim every key, at in @group_positions { at < @groups.size and @groups[at].lower_ascii() == key }
 
 pub fn Roster.find(self, number: Str) -> read Pupil? {
   claim if result is some(found) {

@@ -1,4 +1,4 @@
-// Why a place in a table counts the higher scores of the whole group.
+// Why a place in a table counts the higher scores of the whole group, and a sheet is in one table.
 part of groups
 
 proof fn places_among_members(
@@ -35,4 +35,27 @@ proof fn count_among_members(
     == higher_in(roster, ranked[..end], group, score)
 
   if end > 0 { count_among_members(roster, ranked, group, score, end - 1) }
+}
+
+proof fn count_in_members(roster: Roster, ranked: [Standing], group: Size?, at: Size, end: Int) {
+  require 0 <= end <= ranked.size
+  decreases end
+  claim range_list(0, end)
+      .filter(each => group_of(roster, ranked[each]) == group)
+      .count(each => each == at)
+    == Int(at < end and group_of(roster, ranked[at]) == group)
+
+  if end > 0 { count_in_members(roster, ranked, group, at, end - 1) }
+}
+
+proof fn count_in_tables(tables: [List<Entry>], own: Size?, at: Size) {
+  require every group, entries in tables {
+    entries.count(entry => entry.at == at) == Int(own == group)
+  }
+
+  decreases tables.size
+  claim tables.sum(entries => entries.count(entry => entry.at == at))
+    == Int(own is some(group) and group < tables.size)
+
+  if tables.size > 0 { count_in_tables(tables[..tables.size - 1], own, at) }
 }

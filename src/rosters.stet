@@ -45,11 +45,31 @@ pub table Problem | message: LogLine {
   repeated_number | "an earlier line has the same pupil number"
 }
 
+// True if the line begins with the pupil's number and group.
+spec fn begins_with(text: [u8], pupil: Pupil, groups: [Text]) -> Bool {
+  [number, group, _, ..] = text.word_list() else return false
+  pupil.number.bytes == number
+    and groups.get(pupil.group) is some(written)
+    and written.bytes.equals_no_case_ascii(group)
+}
+
 pub fn parse_lines(lines: [Str]) -> Roster {
   claim terminates
 
+  // No pupil vanishes, moves or changes group.
+  claim if succeeds {
+    filled = lines.filter(text => not text.is_blank())
+    result.pupils.size == filled.size
+      and every at, pupil in result.pupils { begins_with(filled[at], pupil, result.groups) }
+  }
+
   var roster = Roster {}
   for at, text in lines {
+    invariant roster.pupils.size == lines[..at].filter(each => not each.is_blank()).size
+    invariant every done, pupil in roster.pupils {
+      begins_with(lines[..at].filter(each => not each.is_blank())[done], pupil, roster.groups)
+    }
+
     if text.is_blank() { continue }
     roster.add_line(text) catch problem { fail BadLine { line: at + 1, problem } }
   }
@@ -58,6 +78,15 @@ pub fn parse_lines(lines: [Str]) -> Roster {
 }
 
 fn Roster.add_line(edit self, text: Str) {
+  claim if succeeds {
+    @pupils.last() is some(added)
+      and @pupils == old @pupils + [added]
+      and begins_with(text, added, @groups)
+  }
+
+  claim @groups.size >= (old @groups).size
+    and every at, group in old @groups { @groups[at] == group }
+
   words = text.words().list()
   [number, group, _, ..] = words else fail Problem.too_few_words
   if not number.bytes.all(byte => byte.is_digit()) { fail Problem.bad_number }
@@ -69,6 +98,8 @@ fn Roster.add_line(edit self, text: Str) {
 }
 
 fn Roster.find_or_add_group(edit self, group: Str) -> Size {
+  claim @groups.get(result) is some(written) and written.bytes.equals_no_case_ascii(group)
+
   key = group.lower_ascii()
   if @group_positions.get(key) is some(at) { return at }
 

@@ -55,11 +55,15 @@ pub proof fn every_pupil_is_ranked_or_missing(
   }
 
   key = key_of(pupil.number)
+
+  // The results have the same sheets as the batch.
   permutation_has_same_items(ranked.map(standing => standing.scored.sheet), batch.sheets)
   prove has_sheet(pupil, batch.sheets)
     == ranked.any(standing => standing.scored.sheet.pupil_key() == key)
   if missing(roster, batch) returns absent {
     prove absent.any(each => each.pupil == pupil) == absent.map(each => each.pupil).has(pupil)
+
+    // So the pupil is missing just when the results have no sheet of theirs.
     prove absent.any(each => each.pupil == pupil) == not has_sheet(pupil, batch.sheets)
   }
 

@@ -118,10 +118,8 @@ pub proof fn sheet_is_in_own_table(roster: Roster, ranked: [Standing], at: Size,
 
   if divide(roster, ranked) returns tables {
     entries = tables.by_group[pupil.group]
-    prove group_of(roster, ranked[at]) == pupil.group
     count_in_members(roster, ranked, pupil.group, at, ranked.size)
     prove entries.map(entry => entry.at).count(each => each == at) == 1
-    prove entries.count(entry => entry.at == at) == 1
   }
 }
 

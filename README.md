@@ -113,13 +113,29 @@ Proved, for any contest that has been read, and any lines of sheets:
   found, and so is the best such shift, each with its true figures. The default gain follows the
   formula in NOTES.md.
 
-The proofs in that list start after the files are read, and stop before the report is put together.
+Proved too, for any roster that has been read:
+- It has one pupil for each line that isn't empty, in order, with that line's number and group. No
+  two pupils have the same number, and no two groups differ only in the case of A to Z.
+- Every roster pupil is either in their own group's results or listed with no scored sheet, never
+  both. Those with none are in the roster's order, each with the first unscored line whose first
+  word is their number, if there is one.
+- Every scored sheet is in exactly one table: its pupil's group's, or the last if its number isn't
+  on the roster. Each table keeps the overall order.
+- A sheet's place in its group is one more than the number of higher scores in that group.
+
+The proofs in those lists start after the files are read, and stop before the report is put together.
 These are only tested:
 - That the files are split into the right lines, however they were saved and joined.
 - That the contest is the one in its file, and that a good file is accepted. Drawn contests are
   written out and read back, and damaged ones are tried.
+- That a good roster is accepted, a refusal names its first bad line, the names are those in the
+  file, and the groups are spelled and ordered as it first has them.
 - That the report has each score, count, flag and row number beside the right pupil or question,
   including the flags for repeated pupil numbers. On drawn contests of up to 12 questions and 13
   lines, the command's whole report is compared with one that's worked out separately. Scores and
   places are also compared for 100,000 sheets, and for 5,000 questions.
+- The same with a roster, including the names, the summary and the flags for unlisted sheets, and
+  that the roster changes no score, overall place, mix-up flag or count of answers. The code that
+  works those out isn't given the roster. Whole reports are compared on drawn rosters of up to 13
+  pupils, and both places for 100,000.
 - The options, the exit codes, the layout of the tables, and the rates under Flags.

@@ -124,15 +124,20 @@ fn results_by_group(
   var sections = List<Text>()
   for group, entries in tables.by_group {
     if entries.is_empty() { continue }
-    rows = entries.map(entry => {
-      named_row(contest, roster, ranked[entry.at], flags[entry.at], "{entry.place}")
-    })
+    var rows = List<ResultRow>()
+    for entry in entries {
+      rows.push(named_row(contest, roster, ranked[entry.at], flags[entry.at], "{entry.place}"))
+    }
 
     sections.push(named_table("group {roster.groups[group]}", rows))
   }
 
   if not tables.unlisted.is_empty() {
-    rows = tables.unlisted.map(at => named_row(contest, roster, ranked[at], flags[at], "-"))
+    var rows = List<ResultRow>()
+    for at in tables.unlisted {
+      rows.push(named_row(contest, roster, ranked[at], flags[at], "-"))
+    }
+
     sections.push(named_table("not on the roster", rows))
   }
 

@@ -1,8 +1,15 @@
 # Notes
 
 ## Open questions
-- **Should groups in other alphabets match in either case?** They match as booklet codes do, which is
-  only in the letters A to Z. So Младшие and младшие are two groups, each with its own first place.
+- **Does the scanner always pad a booklet code to the length of the longest, and then write one
+  space?** The ticket's sample does, and `--space-blanks` relies on it to tell a blank first row from
+  the gap. With booklets Red and Blue and five rows, `101 Red   DAAC` and `102 Blue  CDAC` have a
+  blank first row. But `101 Red  BDAA` isn't scored: it may be a padded line that lost its last
+  space, and a wrong guess would move every answer (rule 4). If the scanner doesn't pad, such lines
+  could be scored. If it leaves a wider gap, a line that's too short can be taken for one with a
+  blank first row.
+- **Can the scanner write spaces after the last row?** It's taken not to. If it did, most lines with
+  a blank would be too long, but one with a blank first row could be scored with its answers moved up.
 
 ## Rules that must always hold
 1. The same choices earn the same whole-number score in every booklet.
@@ -18,6 +25,8 @@
    both. Every scored sheet is in exactly one table.
 9. A sheet's place in its group is one more than the number of higher scores in that group.
 10. The roster never changes a score, an overall place, a mix-up flag or a count of answers.
+11. Without `--space-blanks`, a space is never a blank.
+12. A line that's scored without `--space-blanks` has the same answers and score with it.
 
 ## Other rules
 - A withdrawn question counts for nobody, and full marks drop by its points.
@@ -28,7 +37,7 @@
 - A line that isn't scored doesn't count as a second use of its pupil number.
 - A result whose pupil number or booklet code has over 30 characters, or whose name has over 60, is
   printed in full, but isn't lined up with the others.
-- A space is never a blank, and a line of the wrong length is never padded or cut. It isn't scored.
+- A line of the wrong length is never padded or cut. It isn't scored.
 - A line with no gaps between its fields isn't scored.
 - A sheet with an unknown booklet code, or a letter beyond the choices, isn't scored. An unknown
   code is listed with the codes that there are, and no booklet is suggested.
@@ -52,6 +61,17 @@
   equal fits are in the contest file's order, with the shift last.
 - A shift is only tried in the booklet that the sheet names. Two mix-ups on one sheet aren't looked
   for.
+
+With `--space-blanks`:
+- A line of three words, whose third has a character for each row, is read as it is without the
+  option, whatever spaces are around it.
+- On any other line, each space between the marks or straight after the last one is a blank row.
+- If that leaves the line short, the spaces just before its first mark are blank rows too, if there
+  are enough to make it fit. The gap keeps everything up to its last tab. With no tab, it keeps the
+  spaces that pad the code to the length of the contest's longest, and one more.
+- A line with no marks is all blank if it ends in a space for each row, after a gap of any width.
+- The reason for a wrong length counts the rows from the first mark, with the spaces at the end.
+- A tab is never a blank. A line with a tab between two marks has too many fields, and isn't scored.
 
 With a roster:
 - It may be empty. It's refused if it can't be read or isn't UTF-8, or at its first line that has

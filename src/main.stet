@@ -1,4 +1,4 @@
-// scorer [--min-gain N] [--roster FILE] CONTEST [SHEETS]
+// scorer [--min-gain N] [--roster FILE] [--space-blanks] CONTEST [SHEETS]
 
 must not panic
 
@@ -19,10 +19,15 @@ data Options {
   sheets: cli.FileOrDash?,
   min_gain: MinGain?,  // flag a mix-up if undoing it gets at least N more right
   roster: cli.File?,   // rank by group, from lines such as "104 Juniors Anna Marie Lee"
+  space_blanks: Bool,  // read a space in the answers as a blank, as a scanner writes it
 }
 
 Options is cli.Cli {
-  contest as "CONTEST", sheets as "SHEETS", min_gain as "--min-gain N", roster as "--roster FILE"
+  contest as "CONTEST",
+  sheets as "SHEETS",
+  min_gain as "--min-gain N",
+  roster as "--roster FILE",
+  space_blanks as "--space-blanks"
 }
 
 const some_not_scored: u8 = 1
@@ -69,7 +74,7 @@ fn main() -> u8 {
   }
 
   text = read_sheets(options.sheets) catch e { return io.report(bad_input, "scorer: {e}") }
-  batch = sheets.parse_lines(contest, text_files.lines(text))
+  batch = sheets.parse_lines(contest, text_files.lines(text), options.space_blanks)
   min_gain = options.min_gain else mixups.default_min_gain(contest.questions)
 
   io.write_stdout(report.render(contest, batch, roster, min_gain)) catch e {

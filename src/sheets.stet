@@ -4,6 +4,7 @@ part proofs/pupils
 
 import ./contests { Contest }
 import ./marks { ChoiceCount, Mark }
+import ./scanner
 
 // `booklet` is a position in the contest's booklets, and `marks` has one mark for each of its rows.
 pub data Sheet { line: Int, pupil: Text, booklet: Size, marks: List<Mark> }
@@ -73,7 +74,8 @@ pub proof fn good_lines_have_no_problem(
   claim not has_problem(contest, text, problem)
 }
 
-pub fn parse_lines(contest: Contest, lines: [Str]) -> Batch {
+// With `space_blanks`, each line is read as if its spaces for blanks were dots.
+pub fn parse_lines(contest: Contest, lines: [Str], space_blanks: Bool = false) -> Batch {
   claim terminates
 
   // No sheet vanishes, and none is counted twice.
@@ -83,7 +85,8 @@ pub fn parse_lines(contest: Contest, lines: [Str]) -> Batch {
 
   // Each sheet is what its own line says.
   claim every sheet in result.sheets {
-    lines.get(sheet.line - 1) is some(text) and spells(contest, text, sheet)
+    lines.get(sheet.line - 1) is some(text)
+      and spells(contest, if space_blanks { scanner.with_dots(contest, text) } else { text }, sheet)
   }
 
   claim every sheet in result.sheets { belongs_to(contest, sheet) }
@@ -92,7 +95,11 @@ pub fn parse_lines(contest: Contest, lines: [Str]) -> Batch {
   claim every each in result.rejected {
     lines.get(each.line - 1) is some(text)
       and each.text == text.trim()
-      and has_problem(contest, text, each.problem)
+      and has_problem(
+        contest,
+        if space_blanks { scanner.with_dots(contest, text) } else { text },
+        each.problem,
+      )
   }
 
   var batch = Batch { sheets: [], rejected: [] }
@@ -107,7 +114,8 @@ pub fn parse_lines(contest: Contest, lines: [Str]) -> Batch {
 
     if text.is_blank() { continue }
     line = at + 1
-    sheet = parse_sheet(contest, line, text) catch problem {
+    typed: Str = if space_blanks { scanner.with_dots(contest, text) } else { text }
+    sheet = parse_sheet(contest, line, typed) catch problem {
       batch.rejected.push(Rejected { line, text: text.trim(), problem })
       continue
     }

@@ -969,3 +969,36 @@ test "a space is tried for a skipped row, as any blank is" with scenarios {
     }
   })
 }
+
+test "a scanner's blanks in the first and last rows keep their positions" with scenarios {
+  with_tool(() => {
+    lines = "1 Red   DAAC\n2 Red  BDAA \n3 Blue  CDA \n4 Red       \n"
+    expected = run_on_file("", "1 Red .DAAC\n2 Red BDAA.\n3 Blue .CDA.\n4 Red .....\n")
+    expect expected.exit_code == 0
+    expect run_on_file("--space-blanks ", lines.replace("\n", each("\n", "\r\n"))) == expected
+  })
+}
+
+// Some editors remove the spaces at the ends of lines.
+test "a scanner's line that lost its last spaces isn't scored" with scenarios {
+  with_tool(() => {
+    expect run_on_file("--space-blanks ", "2 Red  BDAA\n3 Blue  CDA\n4 Red\n").stdout == """
+      0 sheets scored, 3 not scored. 5 questions, 1 withdrawn. Full marks: 10.
+
+      NOT SCORED
+      Line 1: 2 Red  BDAA
+        expected 5 answers, but found 4
+      Line 2: 3 Blue  CDA
+        expected 5 answers, but found 3
+      Line 3: 4 Red
+        expected a pupil number, a booklet code and the answers, with . for a blank
+
+      """
+  })
+}
+
+test "blank rows at the top count towards a bad mark's row" with scenarios {
+  with_tool(() => {
+    expect run_on_file("--space-blanks ", "1 Blue   AXC\n").stdout.contains("row 4 has 'X'")
+  })
+}

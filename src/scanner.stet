@@ -6,15 +6,43 @@ const whitespace = ascii_set_where(byte => byte.is_space())
 
 // Returns the line as a person would type it, with a dot for each space that's a row.
 pub fn with_dots(contest: Contest, line: Str) -> Text {
+  rows = contest.questions.size
+
   // The marks fill every row, so the spaces around them aren't rows.
-  if line.words().list() is [_, _, answers] and answers.char_count() == contest.questions.size {
-    return line
-  }
+  if line.words().list() is [_, _, answers] and answers.char_count() == rows { return line }
 
   code_start = line.skip(end_of_word(line, line.skip(0, whitespace)), whitespace)
-  start = line.skip(end_of_word(line, code_start), whitespace)
-  end = line.skip(max(start, line.trim_end().size), " ")
+  code_end = end_of_word(line, code_start)
+  first_mark = line.skip(code_end, whitespace)
+  end = line.skip(max(first_mark, line.trim_end().size), " ")
+
+  // Blank rows at the top run into the gap, so they can only be counted back from the last row.
+  // On a line with no marks, a wrong count has nothing to move, so any gap will do.
+  padding = if first_mark == line.size {
+    0
+  } else {
+    padding_for(contest, line[code_start..code_end])
+  }
+
+  missing = rows - line[first_mark..end].char_count()
+  has_blank_top = 0 < missing <= spare_spaces(line[code_end..first_mark], padding)
+  start = if has_blank_top { first_mark - missing } else { first_mark }
   line[..start] + line[start..end].replace(" ", ".") + line[end..]
+}
+
+// The scanner lines the answers up by padding each code to the length of the longest. If padding
+// were taken for blank rows, a line that had lost its last space would have every answer moved.
+fn padding_for(contest: Contest, code: Str) -> Size {
+  var longest = code.char_count()
+  for booklet in contest.booklets { longest = max(longest, booklet.code.char_count()) }
+  longest - code.char_count()
+}
+
+// Returns how many of the spaces at the end of the gap after a code could be rows.
+fn spare_spaces(gap: Str, padding: Size) -> Size {
+  through_last_tab = gap.trim_end_chars(" ").size
+  kept = if through_last_tab > 0 { through_last_tab } else { padding + 1 }
+  max(gap.size - kept, 0)
 }
 
 fn end_of_word(line: Str, start: Size) -> Size {

@@ -1,4 +1,4 @@
-import ./fixtures { small_contest }
+import ./fixtures { small_contest, small_contest_text }
 
 // The contest has four rows, and its booklets are Red and Blue.
 fn dotted(line: Str) -> Text { with_dots(small_contest(), line) }
@@ -24,4 +24,32 @@ test "the spaces around a full set of marks aren't rows" {
 test "a tab isn't a row" {
   expect dotted("1 Red A\t D") == "1 Red A\t.D"
   expect dotted("1 Red AB \t ") == "1 Red AB.\t "
+}
+
+test "blank rows at the top are counted back from the last row" {
+  expect dotted("1 Blue  BCD") == "1 Blue .BCD"
+  expect dotted("1 Red   BCD") == "1 Red  .BCD"
+  expect dotted("1 Red    C ") == "1 Red  ..C."
+  expect dotted("1 Red       B D") == "1 Red      .B.D"
+  expect dotted("1\tRed\t   D") == "1\tRed\t...D"
+}
+
+test "the gap and a code's padding are never taken for rows" {
+  line =
+    each("1 Blue ABC", "1 Blue  AB", "1 Red  ABC", "1 Red   AB", "1 Red    \tABC", "1 Red\t AB")
+  expect dotted(line) == line
+}
+
+test "padding is counted in characters" {
+  contest = contests.parse(small_contest_text.replace("Blue", "Синий"))
+  expect with_dots(contest, "1 Синий  BCD") == "1 Синий .BCD"
+  expect with_dots(contest, "1 Red    BCD") == "1 Red   .BCD"
+  expect with_dots(contest, "1 Red   ABC") == "1 Red   ABC"
+}
+
+test "a line with no marks needs a space for each row" {
+  gap = each(" ", "  ", "       ", "\t")
+  expect dotted("1 Red{gap}    ") == "1 Red{gap}...."
+  line = each("1 Red", "1 Red    ", "1 Red\t   ", "1 Red     \t", "1        ")
+  expect dotted(line) == line
 }

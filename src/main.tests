@@ -239,12 +239,18 @@ test "refuses a contest file that isn't UTF-8, even in a comment" with scenarios
 }
 
 // Runs the command on a drawn contest, checks all that it prints, and returns the report.
-fn check_drawn_contest(seed: Int, min_gain: SmallGain?, has_roster: Bool) -> Text {
+fn check_drawn_contest(
+  seed: Int,
+  min_gain: SmallGain?,
+  has_roster: Bool,
+  is_scanned: Bool = false,
+) -> Text {
   var rng = random.new(seed)
   contest = model.draw_model(edit rng)
-  batch = report_model.draw_batch(edit rng, contest)
+  batch = report_model.draw_batch(edit rng, contest, is_scanned)
   write_file("drawn", contest.file)
   var options: Text = if min_gain is some(gain) { " --min-gain {gain}" } else { "" }
+  if is_scanned { options.add(" --space-blanks") }
   var register: report_model.Register? = none
   if has_roster {
     drawn = report_model.draw_register(edit rng)
@@ -272,6 +278,16 @@ test "prints the report that marking by hand gives" (seed: Int, min_gain: SmallG
 test "prints the report that ranking each group by hand gives" (seed: Int, min_gain: SmallGain?)
     with scenarios {
   with_tool(() => { _ = check_drawn_contest(seed, min_gain, has_roster: true) })
+}
+
+test "prints the report that marking a scanner's sheets by hand gives" (
+  seed: Int,
+  min_gain: SmallGain?,
+  has_roster: Bool,
+) with scenarios {
+  with_tool(() => {
+    _ = check_drawn_contest(seed, min_gain, has_roster, is_scanned: true)
+  })
 }
 
 // Cuts the text into files at some of its line ends, saves each as some editor would, and joins

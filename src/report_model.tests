@@ -10,7 +10,7 @@ data Paper { line: Int, number: Int, pupil: Text, booklet: Size, answers: Text }
 pub data Batch { file: Text, papers: List<Paper>, refused: List<(Int, Text, Text)> }
 
 // Empty and spoiled lines are mixed in, so a sheet's line, position and place all differ.
-pub fn draw_batch(edit rng: random.Rng, contest: Model) -> Batch {
+pub fn draw_batch(edit rng: random.Rng, contest: Model, is_scanned: Bool = false) -> Batch {
   var batch = Batch { file: "", papers: [], refused: [] }
   for line in 1..=rng.below(14) {
     number = rng.below(13)
@@ -21,12 +21,24 @@ pub fn draw_batch(edit rng: random.Rng, contest: Model) -> Batch {
     match rng.below(10) {
       0 => batch.file.add(" \t\n")
       1 => {
-        (text, reason) = spoil(edit rng, contest, pupil, codes[booklet], answers)
+        // A line that doesn't fit is counted from its first mark, so that row keeps its dot.
+        written = if is_scanned {
+          answers[..1] + with_spaces(edit rng, answers[1..])
+        } else {
+          answers
+        }
+
+        (text, reason) = spoil(edit rng, contest, pupil, codes[booklet], written)
         batch.file.add("{text}\n")
         batch.refused.push((line, text, reason))
       }
       else => {
-        text = "{pupil} {codes[booklet]}\t{answers}\n"
+        text = if is_scanned {
+          "{pupil} {with_gap(edit rng, codes[booklet])}{with_spaces(edit rng, answers)}\n"
+        } else {
+          "{pupil} {codes[booklet]}\t{answers}\n"
+        }
+
         batch.file.add(if rng.chance(0.3) { text.lower_ascii().replace(".", "-") } else { text })
         batch.papers.push(Paper { line, number, pupil, booklet, answers })
       }
@@ -34,6 +46,21 @@ pub fn draw_batch(edit rng: random.Rng, contest: Model) -> Batch {
   }
 
   batch
+}
+
+// Writes most of the blanks as spaces.
+fn with_spaces(edit rng: random.Rng, answers: Str) -> Text {
+  var written = ""
+  for mark in answers.chars {
+    written.push_char(if mark == '.' and rng.chance(0.8) { ' ' } else { mark })
+  }
+
+  written
+}
+
+// Lines the answers up by a tab, or by padding the code to at least the length of Red, the longest.
+fn with_gap(edit rng: random.Rng, code: Str) -> Text {
+  if rng.chance(0.3) { "{code}\t" } else { code.pad_end(3 + rng.below(3)) + " " }
 }
 
 // Returns a line that can't be scored, and the reason.
@@ -48,7 +75,7 @@ fn spoil(
   symbol: Str = if contest.choices < 26 { letter(contest.choices) } else { "[" }
   match rng.below(5) {
     0 => (
-      "{pupil} {answers}",
+      if answers.has(' ') { "{pupil} {code} {answers}\tA" } else { "{pupil} {answers}" },
       "expected a pupil number, a booklet code and the answers, with . for a blank",
     )
     1 => ("{pupil}x {code} {answers}", "the pupil number must be all digits")

@@ -39,3 +39,29 @@ test "a bad line doesn't stop the others" (junk: Text) {
 
 expect key_of("007") == key_of("7")
 expect key_of("000") < key_of("9") < key_of("10") < key_of("99999999999999999999999")
+
+// Tries every set of blank rows, on a line that may have lost some of its last spaces.
+test "a scanner's line is scored as it was marked, or else not at all" {
+  blanks = each(0..16)
+  lost = each(0..=4)
+  var answers = ""
+  for row in 0..4 {
+    answers.add(if (blanks >> row) % 2 == 1 { " " } else { "ABCD"[row..row + 1] })
+  }
+
+  if not answers.ends_with(" ".repeat(lost)) { return }
+
+  (start, is_lined_up) =
+    each(("1 Red  ", true), ("1 Blue ", true), ("1\tRed\t", true), ("1 Red ", false))
+  contest = small_contest()
+  marked = parse_lines(contest, [start + answers.replace(" ", ".")]).sheets
+  scanned = parse_lines(contest, [start + answers[..4 - lost]], space_blanks: true).sheets
+  fits = if blanks == 15 {
+    lost == 0 or (lost == 1 and start == "1 Red  ")
+  } else {
+    lost == 0 and (is_lined_up or answers[0] != ' ')
+  }
+
+  expect marked.size == 1
+  expect scanned == if fits { marked } else { [] }
+}

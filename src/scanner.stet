@@ -6,6 +6,11 @@ const whitespace = ascii_set_where(byte => byte.is_space())
 
 // Returns the line as a person would type it, with a dot for each space that's a row.
 pub fn with_dots(contest: Contest, line: Str) -> Text {
+  // No mark is changed, added or lost, and nothing but a space becomes a blank.
+  claim result.size == line.size and every at in 0..line.size {
+    result[at] == line[at] or (line[at] == ' ' and result[at] == '.')
+  }
+
   rows = contest.questions.size
 
   // The marks fill every row, so the spaces around them aren't rows.
@@ -46,5 +51,7 @@ fn spare_spaces(gap: Str, padding: Size) -> Size {
 }
 
 fn end_of_word(line: Str, start: Size) -> Size {
+  require start <= line.size
+
   start + line.bytes[start..].find_in_or_end(whitespace)
 }

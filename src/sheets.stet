@@ -74,6 +74,12 @@ pub proof fn good_lines_have_no_problem(
   claim not has_problem(contest, text, problem)
 }
 
+// A line that's scored without `space_blanks` is read just the same with it.
+pub proof fn good_lines_get_no_dots(contest: Contest, text: Str, sheet: Sheet) {
+  require spells(contest, text, sheet)
+  claim scanner.with_dots(contest, text) == text
+}
+
 // With `space_blanks`, each line is read as if its spaces for blanks were dots.
 pub fn parse_lines(contest: Contest, lines: [Str], space_blanks: Bool = false) -> Batch {
   claim terminates

@@ -20,6 +20,9 @@ diff "$example/report.txt" out
 cat "$example/sheets.txt" | expect_exit 0 "$PROGRAM" "$example/contest.txt" > out
 diff "$example/report.txt" out
 
+tr . ' ' < "$example/sheets.txt" | expect_exit 0 "$PROGRAM" --space-blanks "$example/contest.txt" > out
+diff "$example/report.txt" out
+
 expect_exit 0 "$PROGRAM" --roster "$example/roster.txt" "$example/contest.txt" \
   "$example/sheets.txt" > out
 diff "$example/roster_report.txt" out

@@ -44,6 +44,12 @@ try_size() {
   cmp expected printed
 }
 
+# Checks that the last sheets give the same report with a space for each blank.
+try_spaces() {
+  tr . ' ' < sheets | "$PROGRAM" --space-blanks contest > scanned
+  cmp out scanned
+}
+
 # Checks the last contest and sheets again, with a roster of $1 pupils in $2 groups. It leaves out
 # every tenth number, and lists as many pupils who have no sheet.
 try_roster() {
@@ -74,6 +80,8 @@ try_roster() {
 }
 
 try_size 100000 30
+try_spaces
 try_roster 100000 3
 try_roster 100000 100000
 try_size 500 5000
+try_spaces

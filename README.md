@@ -47,6 +47,25 @@ Each line has a pupil number, a booklet code and one character for each row of t
 letter, `.` or `-` for a blank, or `*` for a double mark. Letters and codes can be in either case.
 A line that doesn't fit is listed as not scored, with the reason, and the others are still scored.
 
+## Sheets from a scanner
+If your scanner writes a space for a blank row, add `--space-blanks`:
+
+    out/scorer --space-blanks contest.txt sheets.txt
+
+With five questions, these are read as `BD.AC`, `B.DAC` and `.DAAC`:
+
+    101 Red  BD AC
+    102 Blue B DAC
+    103 Red   DAAC
+
+Each space is one row. `.` and `-` are still blanks, but a tab isn't. A line that's scored without
+the option is read the same with it.
+
+Blank rows at the top are found by counting back from the end of the line, so **don't add or remove
+spaces at the ends of lines**, as some editors do. The spaces that line a shorter code up with the
+longest are never rows. So `103 Red  DAAC` has only four answers and isn't scored, and you'd mend it
+by typing `.` in the row that's blank on the paper.
+
 ## The roster
 To rank by group, and to catch lost sheets and mistyped pupil numbers, add a roster:
 
@@ -98,7 +117,11 @@ Proved, for any contest that has been read, and any lines of sheets:
   those questions' points, and a contest where that would overflow is refused.
 - Every line that isn't empty is kept once, as a sheet or as not scored. A sheet has the pupil,
   booklet and marks that its line spells. A line is only refused for a problem that it really has,
-  and one that spells a sheet has none.
+  and one that spells a sheet has none. With `--space-blanks`, that's so of the line once dots are
+  put in for its blanks.
+- Putting in those dots changes nothing but spaces, and never adds or drops a character. It leaves
+  alone any line that's scored without the option, so that has the same answers and score with it.
+  Which spaces are rows is only tested.
 - Each mark goes to its own question, where a blank stays a blank and a double mark a double mark.
 - Each score is the sum of the points for the accepted answers, as marked, in the booklet that the
   sheet names. So no flag changes it, and a withdrawn question, a blank or a double mark earns 0.
@@ -138,4 +161,7 @@ These are only tested:
   that the roster changes no score, overall place, mix-up flag or count of answers. The code that
   works those out isn't given the roster. Whole reports are compared on drawn rosters of up to 13
   pupils, and both places for 100,000.
+- That `--space-blanks` takes the right spaces for rows. Every set of blanks in four rows is tried,
+  also on lines that lost their last spaces. Whole reports are compared on drawn sheets, and with
+  those for dots on 100,000 sheets and on 5,000 questions.
 - The options, the exit codes, the layout of the tables, and the rates under Flags.

@@ -115,33 +115,37 @@ Proved, for any contest that has been read, and any lines of sheets:
 - In the contest, the booklet codes differ, each booklet has every question and every choice once,
   and each question that counts has an accepted answer among its choices. Full marks are the sum of
   those questions' points, and a contest where that would overflow is refused.
-- Every line that isn't empty is kept once, as a sheet or as not scored. A sheet has the pupil,
-  booklet and marks that its line spells. A line is only refused for a problem that it really has,
-  and one that spells a sheet has none. With `--space-blanks`, that's so of the line once dots are
-  put in for its blanks.
-- Putting in those dots changes nothing but spaces, and never adds or drops a character. It leaves
-  alone any line that's scored without the option, so that has the same answers and score with it.
-  Which spaces are rows is only tested.
+- Every line that isn't empty is kept once, as a sheet or as not scored. A line that fits is always
+  scored, with the pupil, booklet and marks that are written on it. Any other is refused for a
+  problem that it really has.
 - Each mark goes to its own question, where a blank stays a blank and a double mark a double mark.
 - Each score is the sum of the points for the accepted answers, as marked, in the booklet that the
   sheet names. So no flag changes it, and a withdrawn question, a blank or a double mark earns 0.
 - The same choices earn the same score in every booklet.
 - Every sheet is ranked once, and its place is one more than the number of higher scores. The best
-  score comes first, and ties go by pupil number.
+  score comes first. Equal scores share a place, and are listed by pupil number.
 - Pupil numbers compare by value, however long they are, and all of a pupil's scored lines are
   found.
-- A question's tally has the true right, blank and double counts of the answers that it's given.
-  Each wrong answer comes once, with its true count, most popular first, and no accepted one does.
-- A mix-up is found exactly when some booklet or one-row shift gains enough. Every such booklet is
-  found, and so is the best such shift, each with its true figures. The default gain follows the
-  formula in NOTES.md.
+- A question's right answers, blanks and double marks are counted correctly. Each wrong answer is
+  listed once, with its true count, most popular first. An accepted answer is never listed as wrong.
+  Gathering each question's answers from the sheets is only tested.
+- A mix-up is found exactly when another booklet, or a one-row shift in the sheet's own booklet,
+  would get enough more answers right. Every such booklet is found, and so is the best such shift,
+  each with the score and right answers that it would give. Without `--min-gain`, "enough" follows
+  the formula in NOTES.md.
+
+With `--space-blanks`, the spaces that are taken for rows become dots first, and the rules above are
+proved of the line with those dots. It's also proved that nothing else on the line changes, and that
+a line that's scored without the option has the same answers and score with it. **It isn't proved
+that the marks end up in the rows where the pupil put them.** A stray space at the end of a line, or
+a wide gap before a line that's too short, can move them all, and the sheet may be scored with no flag.
 
 Proved too, for any roster that has been read:
 - It has one pupil for each line that isn't empty, in order, with that line's number and group. No
   two pupils have the same number, and no two groups differ only in the case of A to Z.
 - Every roster pupil is either in their own group's results or listed with no scored sheet, never
-  both. Those with none are in the roster's order, each with the first unscored line whose first
-  word is their number, if there is one.
+  both. That list is in the roster's order. If any unscored line's first word is a missing pupil's
+  number, the list names the first such line.
 - Every scored sheet is in exactly one table: its pupil's group's, or the last if its number isn't
   on the roster. Each table keeps the overall order.
 - A sheet's place in its group is one more than the number of higher scores in that group.
@@ -149,19 +153,19 @@ Proved too, for any roster that has been read:
 The proofs in those lists start after the files are read, and stop before the report is put together.
 These are only tested:
 - That the files are split into the right lines, however they were saved and joined.
-- That the contest is the one in its file, and that a good file is accepted. Drawn contests are
+- That the contest is the one in its file, and that a good file is accepted. Random contests are
   written out and read back, and damaged ones are tried.
 - That a good roster is accepted, a refusal names its first bad line, the names are those in the
   file, and the groups are spelled and ordered as it first has them.
-- That the report has each score, count, flag and row number beside the right pupil or question,
-  including the flags for repeated pupil numbers. On drawn contests of up to 12 questions and 13
-  lines, the command's whole report is compared with one that's worked out separately. Scores and
-  places are also compared for 100,000 sheets, and for 5,000 questions.
+- That the report prints every sheet, and has each score, count, flag and row number beside the
+  right pupil or question, including the flags for repeated pupil numbers. On random contests of up
+  to 12 questions and 13 lines, the command's whole report is compared with one that's worked out
+  separately. Scores and places are also compared for 100,000 sheets, and for 5,000 questions.
 - The same with a roster, including the names, the summary and the flags for unlisted sheets, and
   that the roster changes no score, overall place, mix-up flag or count of answers. The code that
-  works those out isn't given the roster. Whole reports are compared on drawn rosters of up to 13
+  works those out isn't given the roster. Whole reports are compared on random rosters of up to 13
   pupils, and both places for 100,000.
 - That `--space-blanks` takes the right spaces for rows. Every set of blanks in four rows is tried,
-  also on lines that lost their last spaces. Whole reports are compared on drawn sheets, and with
+  also on lines that lost their last spaces. Whole reports are compared on random sheets, and with
   those for dots on 100,000 sheets and on 5,000 questions.
 - The options, the exit codes, the layout of the tables, and the rates under Flags.

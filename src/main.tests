@@ -1018,3 +1018,102 @@ test "blank rows at the top count towards a bad mark's row" with scenarios {
     expect run_on_file("--space-blanks ", "1 Blue   AXC\n").stdout.contains("row 4 has 'X'")
   })
 }
+
+test "a stray space after the last mark makes the line too long" with scenarios {
+  with_tool(() => {
+    lines: List<Str> = [
+      "101 Red   DAAC",
+      "102 Red   DAAC ",
+      "103 Blue   DAC  ",
+      "104 Red  BD AC ",
+      "105\tRed\t DAAC ",
+      "106 Red   DA ",
+      "107 Red  BD  AC",
+    ]
+    expect run_on_file("--space-blanks ", lines.join("\n") + "\n") == CommandResult {
+      exit_code: 1,
+      stdout: """
+        1 sheet scored, 6 not scored. 5 questions, 1 withdrawn. Full marks: 10.
+
+        NOT SCORED
+        Line 2: 102 Red   DAAC
+          expected 5 answers, but found 6, counting the spaces at the end
+        Line 3: 103 Blue   DAC
+          expected 5 answers, but found 7, counting the spaces at the end
+        Line 4: 104 Red  BD AC
+          expected 5 answers, but found 6, counting the spaces at the end
+        Line 5: 105 Red  DAAC
+          expected 5 answers, but found 6, counting the spaces at the end
+        Line 6: 106 Red   DA
+          expected 5 answers, but found 4, counting the spaces at the end
+        Line 7: 107 Red  BD  AC
+          expected 5 answers, but found 6
+
+        RESULTS
+        Place  Pupil  Booklet  Score  Right  Blank  Double  In master order
+            1    101  Red          9      3      1       0  .DAAC
+
+        POPULAR WRONG ANSWERS, in the master lettering
+        Question  Key        Right  Blank  Double  Wrong (pupils)
+               1  B              0      1       0
+               2  D              1      0       0
+               3  A or C         1      0       0
+               4  withdrawn
+               5  C              1      0       0
+
+        SHEETS TO CHECK
+        A mix-up is flagged if undoing it gets at least 3 more right. No score was changed.
+        None.
+
+        """,
+      stderr: "scorer: lines that couldn't be scored: 6\n",
+    }
+  })
+}
+
+test "a line that ends in spaces is scored if its rows fit" with scenarios {
+  with_tool(() => {
+    lines: List<Str> = [
+      "101 Red     BDAAC  ",
+      "102 Red     BD AC",
+      "103 Red   DAA ",
+      "104 Red BDA  ",
+      "105 Blue DCDA ",
+      "106 Red        ",
+      "107 Red   BD A ",
+    ]
+    expect run_on_file("--space-blanks ", lines.join("\n") + "\n") == CommandResult {
+      exit_code: 1,
+      stdout: """
+        6 sheets scored, 1 not scored. 5 questions, 1 withdrawn. Full marks: 10.
+
+        NOT SCORED
+        Line 7: 107 Red   BD A
+          expected 5 answers, but found 6, counting the spaces at the end
+
+        RESULTS
+        Place  Pupil  Booklet  Score  Right  Blank  Double  In master order
+            1    101  Red         10      4      0       0  BDAAC
+            1    105  Blue        10      4      1       0  BDA.C
+            3    102  Red          7      3      1       0  BD.AC
+            4    104  Red          6      3      2       0  BDA..
+            5    103  Red          5      2      2       0  .DAA.
+            6    106  Red          0      0      5       0  .....
+
+        POPULAR WRONG ANSWERS, in the master lettering
+        Question  Key        Right  Blank  Double  Wrong (pupils)
+               1  B              4      2       0
+               2  D              5      1       0
+               3  A or C         4      2       0
+               4  withdrawn
+               5  C              3      3       0
+
+        SHEETS TO CHECK
+        A mix-up is flagged if undoing it gets at least 3 more right. No score was changed.
+        None.
+
+        """,
+      stderr: "scorer: lines that couldn't be scored: 1\n",
+    }
+  })
+}

@@ -4,6 +4,13 @@ import ./contests { Contest }
 
 const whitespace = ascii_set_where(byte => byte.is_space())
 
+// True if `longer` is `line` with any number of spaces after it.
+pub spec fn adds_spaces(line: [u8], longer: [u8]) -> Bool {
+  line.size <= longer.size and every at in 0..longer.size {
+    longer[at] == if at < line.size { line[at] } else { ' ' }
+  }
+}
+
 // Returns the line as a person would type it, with a dot for each space that's a row.
 pub fn with_dots(contest: Contest, line: Str) -> Text {
   // No mark is changed, added or lost, and nothing but a space becomes a blank.

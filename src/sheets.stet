@@ -80,6 +80,21 @@ pub proof fn good_lines_get_no_dots(contest: Contest, text: Str, sheet: Sheet) {
   claim scanner.with_dots(contest, text) == text
 }
 
+// Spaces that are added to the end of a line never move a mark. If it's still scored at all, it has
+// the same answers.
+pub proof fn stray_spaces_move_no_mark(
+  contest: Contest,
+  text: Str,
+  longer: Str,
+  a: Sheet,
+  b: Sheet,
+) {
+  require scanner.adds_spaces(text, longer)
+  require spells(contest, scanner.with_dots(contest, text), a)
+  require spells(contest, scanner.with_dots(contest, longer), b)
+  claim a.marks == b.marks
+}
+
 // With `space_blanks`, each line is read as if its spaces for blanks were dots.
 pub fn parse_lines(contest: Contest, lines: [Str], space_blanks: Bool = false) -> Batch {
   claim terminates

@@ -40,15 +40,21 @@ test "a bad line doesn't stop the others" (junk: Text) {
 expect key_of("007") == key_of("7")
 expect key_of("000") < key_of("9") < key_of("10") < key_of("99999999999999999999999")
 
-// Tries every set of blank rows, on a line that may have lost some of its last spaces.
-test "a scanner's line is scored as it was marked, or else not at all" {
-  blanks = each(0..16)
-  lost = each(0..=4)
+// Returns ABCD, with a space in each row whose bit is set.
+fn answers_with(blanks: Int) -> Text {
   var answers = ""
   for row in 0..4 {
     answers.add(if (blanks >> row) % 2 == 1 { " " } else { "ABCD"[row..row + 1] })
   }
 
+  answers
+}
+
+// Tries every set of blank rows, on a line that may have lost some of its last spaces.
+test "a scanner's line is scored as it was marked, or else not at all" {
+  blanks = each(0..16)
+  lost = each(0..=4)
+  answers = answers_with(blanks)
   if not answers.ends_with(" ".repeat(lost)) { return }
 
   (start, is_lined_up) =
@@ -64,4 +70,23 @@ test "a scanner's line is scored as it was marked, or else not at all" {
 
   expect marked.size == 1
   expect scanned == if fits { marked } else { [] }
+}
+
+// Tries every set of blank rows. Only a line with no blanks, or no marks, can spare a space.
+test "a scanner's line with stray spaces keeps its answers, or else isn't scored" {
+  blanks = each(0..16)
+  added = each(1..=5)
+  line = each("1 Red  ", "1 Blue ", "1\tRed\t") + answers_with(blanks)
+  contest = small_contest()
+  good = parse_lines(contest, [line], space_blanks: true)
+  longer = parse_lines(contest, [line + " ".repeat(added)], space_blanks: true)
+
+  expect good.sheets.size == 1
+  if blanks is 0 | 15 {
+    expect longer == good
+  } else {
+    expect longer.sheets == []
+    expect longer.rejected.map(rejected => rejected.problem.message(contest))
+      == ["expected 4 answers, but found {4 + added}, counting the spaces at the end"]
+  }
 }

@@ -1,15 +1,7 @@
 # Notes
 
 ## Open questions
-- **Does the scanner always pad a booklet code to the length of the longest, and then write one
-  space?** The ticket's sample does, and `--space-blanks` relies on it to tell a blank first row from
-  the gap. With booklets Red and Blue and five rows, `101 Red   DAAC` and `102 Blue  CDAC` have a
-  blank first row. But `101 Red  BDAA` isn't scored: it may be a padded line that lost its last
-  space, and a wrong guess would move every answer (rule 4). If the scanner doesn't pad, such lines
-  could be scored. If it leaves a wider gap, a line that's too short can be taken for one with a
-  blank first row.
-- **Can the scanner write spaces after the last row?** It's taken not to. If it did, most lines with
-  a blank would be too long, but one with a blank first row could be scored with its answers moved up.
+None.
 
 ## Rules that must always hold
 1. The same choices earn the same whole-number score in every booklet.
@@ -27,6 +19,8 @@
 10. The roster never changes a score, an overall place, a mix-up flag or a count of answers.
 11. Without `--space-blanks`, a space is never a blank.
 12. A line that's scored without `--space-blanks` has the same answers and score with it.
+13. Adding spaces to the end of a good scanner line never moves a mark. The line keeps its answers or
+    isn't scored.
 
 ## Other rules
 - A withdrawn question counts for nobody, and full marks drop by its points.
@@ -66,11 +60,13 @@ With `--space-blanks`:
 - A line of three words, whose third has a character for each row, is read as it is without the
   option, whatever spaces are around it.
 - On any other line, each space between the marks or straight after the last one is a blank row.
-- If that leaves the line short, the spaces just before its first mark are blank rows too, if there
-  are enough to make it fit. The gap keeps everything up to its last tab. With no tab, it keeps the
-  spaces that pad the code to the length of the contest's longest, and one more.
+- The gap before the marks is never rows. It ends at its last tab. With no tab, it's the spaces that
+  pad the code to the length of the contest's longest, and one more. A narrower gap is accepted.
+- If a space comes straight after the last mark, every space between the gap and the first mark is a
+  row. A wrong length counts those too, and its reason ends ", counting the spaces at the end".
+- Otherwise, a line that's short takes its first rows from the spaces between the gap and the first
+  mark, if there are enough to make it fit. A wrong length is counted from the first mark.
 - A line with no marks is all blank if it ends in a space for each row, after a gap of any width.
-- The reason for a wrong length counts the rows from the first mark, with the spaces at the end.
 - A tab is never a blank. A line with a tab between two marks has too many fields, and isn't scored.
 
 With a roster:

@@ -61,10 +61,20 @@ With five questions, these are read as `BD.AC`, `B.DAC` and `.DAAC`:
 Each space is one row. `.` and `-` are still blanks, but a tab isn't. A line that's scored without
 the option is read the same with it.
 
-Blank rows at the top are found by counting back from the end of the line, so **don't add or remove
-spaces at the ends of lines**, as some editors do. The spaces that line a shorter code up with the
-longest are never rows. So `103 Red  DAAC` has only four answers and isn't scored, and you'd mend it
-by typing `.` in the row that's blank on the paper.
+The scanner pads each booklet code to the length of the contest's longest, writes one space more and
+then a character for each row, and writes nothing after the last row. Every booklet in the contest
+file counts toward the longest code, even one that nobody used. A gap with tabs ends at its last tab.
+
+That gap is never taken for rows before a mark. So `"103 Red  DAAC"` has only four answers and isn't
+scored, and you'd mend it by typing `.` in the row that's blank on the paper. If a space comes
+straight after the last mark, every space after the gap is a row. So `"103 Red   DAAC "` isn't scored
+either: "expected 5 answers, but found 6, counting the spaces at the end". On other lines, blank rows
+at the top are counted back from the last mark.
+
+**Some damaged lines look just like good ones, and are scored with their answers moved.** One is a
+short line after a wider gap: `"103 Red   BDAA"` is read as `.BDAA`, even if the paper has `BDAA.`.
+The command doesn't guess at those, so don't change the gaps, or let an editor add or remove spaces
+at the ends of lines.
 
 ## The roster
 To rank by group, and to catch lost sheets and mistyped pupil numbers, add a roster:

@@ -33,14 +33,24 @@ pub fn draw_batch(edit rng: random.Rng, contest: Model, is_scanned: Bool = false
         batch.refused.push((line, text, reason))
       }
       else => {
-        text = if is_scanned {
-          "{pupil} {with_gap(edit rng, codes[booklet])}{with_spaces(edit rng, answers)}\n"
+        (code, extra) = if is_scanned {
+          with_gap(edit rng, codes[booklet])
         } else {
-          "{pupil} {codes[booklet]}\t{answers}\n"
+          ("{codes[booklet]}\t", 0)
         }
 
-        batch.file.add(if rng.chance(0.3) { text.lower_ascii().replace(".", "-") } else { text })
-        batch.papers.push(Paper { line, number, pupil, booklet, answers })
+        written: Text = if is_scanned { with_spaces(edit rng, answers) } else { answers }
+        var text = "{pupil} {code}{written}"
+        if rng.chance(0.3) { text = text.lower_ascii().replace(".", "-") }
+        batch.file.add("{text}\n")
+
+        // With a space after the last mark, the extra spaces of a wide gap are rows too.
+        if extra > 0 and written.ends_with(" ") and not written.is_blank() {
+          reason = "expected {counted(answers.size, "answer")}, but found {answers.size + extra}"
+          batch.refused.push((line, text, "{reason}, counting the spaces at the end"))
+        } else {
+          batch.papers.push(Paper { line, number, pupil, booklet, answers })
+        }
       }
     }
   }
@@ -59,8 +69,11 @@ fn with_spaces(edit rng: random.Rng, answers: Str) -> Text {
 }
 
 // Lines the answers up by a tab, or by padding the code to at least the length of Red, the longest.
-fn with_gap(edit rng: random.Rng, code: Str) -> Text {
-  if rng.chance(0.3) { "{code}\t" } else { code.pad_end(3 + rng.below(3)) + " " }
+// Also returns how many more spaces that has than the scanner would write.
+fn with_gap(edit rng: random.Rng, code: Str) -> (Text, Int) {
+  if rng.chance(0.3) { return ("{code}\t", 0) }
+  extra = rng.below(3)
+  (code.pad_end(3 + extra) + " ", extra)
 }
 
 // Returns a line that can't be scored, and the reason.

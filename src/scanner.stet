@@ -18,17 +18,21 @@ pub fn with_dots(contest: Contest, line: Str) -> Text {
     result[at] == line[at] or (line[at] == ' ' and result[at] == '.')
   }
 
-  rows = contest.questions.size
-
   // The marks fill every row, so the spaces around them aren't rows.
+  rows = contest.questions.size
   if line.words().list() is [_, _, answers] and answers.char_count() == rows { return line }
 
+  (start, end) = find_rows(contest, line)
+  line[..start] + line[start..end].replace(" ", ".") + line[end..]
+}
+
+// Returns where the line's rows start and end.
+fn find_rows(contest: Contest, line: Str) -> (Size, Size) {
   code_start = line.skip(end_of_word(line, line.skip(0, whitespace)), whitespace)
   code_end = end_of_word(line, code_start)
   first_mark = line.skip(code_end, whitespace)
   end = line.skip(max(first_mark, line.trim_end().size), " ")
 
-  // Blank rows at the top run into the gap, so they can only be counted back from the last row.
   // On a line with no marks, a wrong count has nothing to move, so any gap will do.
   padding = if first_mark == line.size {
     0
@@ -36,11 +40,23 @@ pub fn with_dots(contest: Contest, line: Str) -> Text {
     padding_for(contest, line[code_start..code_end])
   }
 
-  missing = rows - line[first_mark..end].char_count()
-  has_blank_top = 0 < missing <= spare_spaces(line[code_end..first_mark], padding)
-  start = if has_blank_top { first_mark - missing } else { first_mark }
-  line[..start] + line[start..end].replace(" ", ".") + line[end..]
+  spare = spare_spaces(line[code_end..first_mark], padding)
+  missing = contest.questions.size - line[first_mark..end].char_count()
+
+  // Blank rows at the top run into the gap, so they're counted back from the last row. But a space
+  // after the last mark may be a stray one, so then the rows start where the scanner's gap ends.
+  start = if first_mark < line.size and has_space_after_last_word(line) {
+    first_mark - spare
+  } else if 0 < missing <= spare {
+    first_mark - missing
+  } else {
+    first_mark
+  }
+
+  (start, end)
 }
+
+pub fn has_space_after_last_word(line: Str) -> Bool { line.get(line.trim_end().size) == ' ' }
 
 // The scanner lines the answers up by padding each code to the length of the longest. If padding
 // were taken for blank rows, a line that had lost its last space would have every answer moved.

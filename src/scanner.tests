@@ -6,7 +6,7 @@ fn dotted(line: Str) -> Text { with_dots(small_contest(), line) }
 test "each space between the marks or after them is a row" {
   expect dotted("1 Red A  D") == "1 Red A..D"
   expect dotted("1 Red  ABC ") == "1 Red  ABC."
-  expect dotted("  1 \t Red    A   ") == "  1 \t Red    A..."
+  expect dotted("  1 \t Red    A   ") == "  1 \t Red  ..A..."
   expect dotted("1 Red é D ") == "1 Red é.D."
 }
 
@@ -32,6 +32,13 @@ test "blank rows at the top are counted back from the last row" {
   expect dotted("1 Red    C ") == "1 Red  ..C."
   expect dotted("1 Red       B D") == "1 Red      .B.D"
   expect dotted("1\tRed\t   D") == "1\tRed\t...D"
+}
+
+test "with a space after the last mark, every space after the gap is a row" {
+  expect dotted("1 Red   BCD ") == "1 Red  .BCD."
+  expect dotted("1 Red   B ") == "1 Red  .B."
+  expect dotted("1 Blue   A CD \t") == "1 Blue ..A.CD.\t"
+  expect dotted("1 Red  \t \t BCD ") == "1 Red  \t \t.BCD."
 }
 
 test "the gap and a code's padding are never taken for rows" {

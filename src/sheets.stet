@@ -24,7 +24,7 @@ pub type Problem =
   | not_three_fields
   | bad_pupil_number
   | unknown_booklet
-  | wrong_length(Size)
+  | wrong_length(size: Size, counts_end_spaces: Bool)
   | bad_mark(row: Int, symbol: Char)
 
 pub data Batch { sheets: List<Sheet>, rejected: List<Rejected> }
@@ -56,7 +56,7 @@ pub spec fn has_problem(contest: Contest, text: [u8], problem: Problem) -> Bool 
     :unknown_booklet => every booklet in contest.booklets {
       not booklet.code.bytes.equals_no_case_ascii(code)
     }
-    :wrong_length(size) => size == symbols.size and size != contest.questions.size
+    :wrong_length(size, _) => size == symbols.size and size != contest.questions.size
     :bad_mark(row, symbol) => symbols.get(row - 1) == Int(symbol) and every mark: Mark {
       not marks.stands_for(Int(symbol), mark, contest.choice_count)
     }
@@ -136,7 +136,8 @@ pub fn parse_lines(contest: Contest, lines: [Str], space_blanks: Bool = false) -
     if text.is_blank() { continue }
     line = at + 1
     typed: Str = if space_blanks { scanner.with_dots(contest, text) } else { text }
-    sheet = parse_sheet(contest, line, typed) catch problem {
+    counts_end_spaces = space_blanks and scanner.has_space_after_last_word(text)
+    sheet = parse_sheet(contest, line, typed, counts_end_spaces) catch problem {
       batch.rejected.push(Rejected { line, text: text.trim(), problem })
       continue
     }
@@ -151,7 +152,8 @@ pub spec fn times_listed(batch: Batch, line: Int) -> Int {
   batch.sheets.count(sheet => sheet.line == line) + batch.rejected.count(each => each.line == line)
 }
 
-fn parse_sheet(contest: Contest, line: Int, text: Str) -> Sheet {
+// `counts_end_spaces` is true if the last dots in `text` were spaces, which the report can't show.
+fn parse_sheet(contest: Contest, line: Int, text: Str, counts_end_spaces: Bool) -> Sheet {
   claim if succeeds {
     result.line == line and result.marks.size == contest.questions.size
   }
@@ -165,7 +167,9 @@ fn parse_sheet(contest: Contest, line: Int, text: Str) -> Sheet {
 
   // A line is never padded or cut to fit, since nothing says which of its marks went astray.
   symbols = answers.char_list()
-  if symbols.size != contest.questions.size { fail Problem.wrong_length(symbols.size) }
+  if symbols.size != contest.questions.size {
+    fail Problem.wrong_length(symbols.size, counts_end_spaces)
+  }
 
   Sheet { line, pupil, booklet, marks: parse_marks(symbols, contest.choice_count) }
 }
@@ -198,8 +202,10 @@ pub fn Problem.message(self, contest: Contest) -> Text {
     :bad_pupil_number => "the pupil number must be all digits"
     :unknown_booklet =>
       "the booklet must be one of {contest.booklets.map(booklet => booklet.code).join(", ")}"
-    :wrong_length(size) =>
-      "expected {contest.questions.size.with_noun("answer", "answers")}, but found {size}"
+    :wrong_length(size, counts_end_spaces) => {
+      hint = if counts_end_spaces { ", counting the spaces at the end" } else { "" }
+      "expected {contest.questions.size.with_noun("answer", "answers")}, but found {size}{hint}"
+    }
     :bad_mark(row, symbol) => {
       letters = marks.letter_range(contest.choice_count)
       "row {row} has '{symbol}', but must have {letters}, . for a blank or * for a double mark"

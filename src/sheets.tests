@@ -19,7 +19,7 @@ test "says why a line can't be scored" {
   expect reason_for(each("Ann Red ABCD", "-1 Red ABCD", "#1 Red ABCD"))
     == "the pupil number must be all digits"
   expect reason_for("1 Green ABCD") == "the booklet must be one of Red, Blue"
-  expect reason_for("1 Red ABC") == "expected 4 answers, but found 3"
+  expect reason_for(each("1 Red ABC", "1 Red ABC  ")) == "expected 4 answers, but found 3"
   expect reason_for("1 Red ABCDA") == "expected 4 answers, but found 5"
   expect reason_for("1 Red ABED")
     == "row 3 has 'E', but must have A to D, . for a blank or * for a double mark"

@@ -145,10 +145,13 @@ Proved, for any contest that has been read, and any lines of sheets:
   the formula in NOTES.md.
 
 With `--space-blanks`, the spaces that are taken for rows become dots first, and the rules above are
-proved of the line with those dots. It's also proved that nothing else on the line changes, and that
-a line that's scored without the option has the same answers and score with it. **It isn't proved
-that the marks end up in the rows where the pupil put them.** A stray space at the end of a line, or
-a wide gap before a line that's too short, can move them all, and the sheet may be scored with no flag.
+proved of the line with those dots. It's also proved that:
+- Nothing else on the line changes.
+- A line that's scored without the option has the same answers and score with it.
+- If spaces are added to the end of a line that's scored, it keeps its answers or isn't scored.
+
+**It isn't proved that the marks end up in the rows where the pupil put them.** That's only tested for
+the scanner's lines, and a damaged line that looks like a good one may be scored with no flag.
 
 Proved too, for any roster that has been read:
 - It has one pupil for each line that isn't empty, in order, with that line's number and group. No
@@ -176,6 +179,7 @@ These are only tested:
   works those out isn't given the roster. Whole reports are compared on random rosters of up to 13
   pupils, and both places for 100,000.
 - That `--space-blanks` takes the right spaces for rows. Every set of blanks in four rows is tried,
-  also on lines that lost their last spaces. Whole reports are compared on random sheets, and with
-  those for dots on 100,000 sheets and on 5,000 questions.
+  also on lines that lost or gained spaces at the end, as is the reason that mentions them. Whole
+  reports are compared on random sheets, and with those for dots on 100,000 sheets and on 5,000
+  questions.
 - The options, the exit codes, the layout of the tables, and the rates under Flags.

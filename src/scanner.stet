@@ -1,5 +1,7 @@
 // A scanner's lines, which have a space where the pupil left a row blank.
 
+part proofs/stray_spaces
+
 import ./contests { Contest }
 
 const whitespace = ascii_set_where(byte => byte.is_space())
@@ -28,6 +30,8 @@ pub fn with_dots(contest: Contest, line: Str) -> Text {
 
 // Returns where the line's rows start and end.
 fn find_rows(contest: Contest, line: Str) -> (Size, Size) {
+  claim surrounds_the_marks(line, result.0, result.1)
+
   code_start = line.skip(end_of_word(line, line.skip(0, whitespace)), whitespace)
   code_end = end_of_word(line, code_start)
   first_mark = line.skip(code_end, whitespace)

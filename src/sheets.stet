@@ -93,6 +93,10 @@ pub proof fn stray_spaces_move_no_mark(
   require spells(contest, scanner.with_dots(contest, text), a)
   require spells(contest, scanner.with_dots(contest, longer), b)
   claim a.marks == b.marks
+
+  dotted = scanner.with_dots(contest, text)
+  longer_dotted = scanner.with_dots(contest, longer)
+  scanner.same_answers(contest, text, longer, dotted, longer_dotted)
 }
 
 // With `space_blanks`, each line is read as if its spaces for blanks were dots.

@@ -410,6 +410,16 @@ test "scores nothing if it can't use the roster" with scenarios {
   })
 }
 
+test "refuses a roster that lost a line end" with scenarios {
+  with_tool(() => {
+    joined = "100 Seniors Dev Rao\n101 Juniors Anna Lee102 Juniors Ben Okafor\n103 Cara\n"
+    expect run_with(joined, "101 Red BDAAC\n")
+      == refusal("roster: line 2: two pupils seem to be on one line")
+    expect run_with("101 Juniors Anna\r102 Juniors Ben\r", "101 Red BDAAC\n")
+      == refusal("roster: line 1: two pupils seem to be on one line")
+  })
+}
+
 test "lists a joined Windows roster's pupils, even if no sheet was scored" with scenarios {
   with_tool(() => {
     roster = "\u{feff}1\tМладшие\tИван   Петров \r\n\r\n\u{feff}2 Élèves Zoë\tMartin\r\n"

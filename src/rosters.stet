@@ -53,6 +53,15 @@ spec fn begins_with(text: [u8], pupil: Pupil, groups: [Text]) -> Bool {
     and written.bytes.equals_no_case_ascii(group)
 }
 
+spec fn is_a_pupil(text: [u8]) -> Bool {
+  text.word_list() is [number, _, _, ..] and sheets.is_all_digits(number)
+}
+
+// True if a line end, put somewhere in the line, would leave a pupil on each side.
+spec fn is_two_pupils(text: [u8]) -> Bool {
+  any cut in 0..text.size { is_a_pupil(text[..cut]) and is_a_pupil(text[cut..]) }
+}
+
 pub fn parse_lines(lines: [Str]) -> Roster {
   claim terminates
 
@@ -61,6 +70,11 @@ pub fn parse_lines(lines: [Str]) -> Roster {
     filled = lines.filter(text => not text.is_blank())
     result.pupils.size == filled.size
       and every at, pupil in result.pupils { begins_with(filled[at], pupil, result.groups) }
+  }
+
+  // Nor does one vanish into another's name.
+  claim if succeeds {
+    every text in lines { text.is_blank() or not is_two_pupils(text) }
   }
 
   var roster = Roster {}

@@ -21,6 +21,7 @@ None.
 12. A line that's scored without `--space-blanks` has the same answers and score with it.
 13. Adding spaces to the end of a good scanner line never moves a mark. The line keeps its answers or
     isn't scored.
+14. Two good roster lines that run together are never accepted as one pupil.
 
 ## Other rules
 - A withdrawn question counts for nobody, and full marks drop by its points.
@@ -71,7 +72,8 @@ With `--space-blanks`:
 
 With a roster:
 - It may be empty. It's refused if it can't be read or isn't UTF-8, or at its first line that has
-  fewer than three words, a number that isn't all digits, or an earlier line's number.
+  fewer than three words, a number that isn't all digits, an earlier line's number, or a name that
+  seems to hold a second pupil. If a line has several of those, the first is its reason.
 - A name is its words joined by single spaces, and a group is printed as the roster first writes it.
   Neither can put a control character in the report.
 - The summary counts the pupils listed, those with no scored sheet, and the scored sheets that aren't

@@ -90,6 +90,10 @@ The letters A to Z in a group can be in either case, and 007 is the same pupil a
 comments. If a line has fewer than three words, a number that isn't all digits or an earlier line's
 number, the command names that line, prints no report and exits with 2.
 
+It does the same if two pupils seem to be on one line, as when joined files lack a line end, or lines
+end in CR alone. So **a word of a name can't end in a digit from 0 to 9 if two or more words follow
+it.** `Anna Lee 2` and `Ben 2 Okafor` are names, but `Anna 2 Marie Lee` is refused.
+
 The example prints [example/roster_report.txt](example/roster_report.txt), which includes:
 
     Roster: 6 listed, 1 with no scored sheet. Sheets not on it: 1.
@@ -156,6 +160,7 @@ the scanner's lines, and a damaged line that looks like a good one may be scored
 Proved too, for any roster that has been read:
 - It has one pupil for each line that isn't empty, in order, with that line's number and group. No
   two pupils have the same number, and no two groups differ only in the case of A to Z.
+- No pupil's line is two lines run together, each with a number, a group and a name.
 - Every roster pupil is either in their own group's results or listed with no scored sheet, never
   both. That list is in the roster's order. If any unscored line's first word is a missing pupil's
   number, the list names the first such line.

@@ -123,7 +123,8 @@ pub fn draw_register(edit rng: random.Rng) -> Register {
   for number in numbers[..rng.below(14)] {
     written = "0".repeat(rng.below(3)) + "{number}"
     typed = groups[rng.below(groups.size)]
-    name = List.filled_by(1 + rng.below(3), _ => words[rng.below(words.size)])
+    var name = List.filled_by(1 + rng.below(3), _ => words[rng.below(words.size)])
+    if name is ["7", _, _] { name[0] = "7th" }  // It would be refused as a second pupil.
     if rng.chance(0.1) { register.file.add(" \t\n") }
     register.file.add("{written}\t{typed} {name.join(" \t")}\n")
 

@@ -1,5 +1,7 @@
 // The roster, which has a line such as `104 Juniors Anna Marie Lee` for each pupil.
 
+part proofs/run_together
+
 import ./sheets { PupilKey, key_of }
 
 // `number` is as the roster writes it, and `group` is a position in the roster's groups.
@@ -43,6 +45,7 @@ pub table Problem | message: LogLine {
   too_few_words   | "expected a pupil number, a group and a name"
   bad_number      | "the pupil number must be all digits"
   repeated_number | "an earlier line has the same pupil number"
+  two_pupils      | "two pupils seem to be on one line"
 }
 
 // True if the line begins with the pupil's number and group.
@@ -84,6 +87,8 @@ pub fn parse_lines(lines: [Str]) -> Roster {
       begins_with(lines[..at].filter(each => not each.is_blank())[done], pupil, roster.groups)
     }
 
+    invariant every done in 0..at { lines[done].is_blank() or not is_two_pupils(lines[done]) }
+
     if text.is_blank() { continue }
     roster.add_line(text) catch problem { fail BadLine { line: at + 1, problem } }
   }
@@ -101,14 +106,26 @@ fn Roster.add_line(edit self, text: Str) {
   claim @groups.size >= (old @groups).size
     and every at, group in old @groups { @groups[at] == group }
 
+  claim if succeeds { not is_two_pupils(text) } by { second_number_shows(text) }
+
   words = text.words().list()
   [number, group, _, ..] = words else fail Problem.too_few_words
   if not number.bytes.all(byte => byte.is_digit()) { fail Problem.bad_number }
   if @find(number) is not none { fail Problem.repeated_number }
+  if hides_a_pupil(words[2..]) { fail Problem.two_pupils }
 
   pupil = Pupil { number, group: @find_or_add_group(group), name: words[2..].join(" ") }
   @pupil_positions[key_of(number)] = @pupils.size
   @pupils.push(pupil)
+}
+
+// If a line end is lost, the next pupil's number ends a word, and a group and a name follow it.
+fn hides_a_pupil(name: [Str]) -> Bool {
+  for at in 0..name.size - 2 {
+    if name[at].bytes.last() is some('0'..='9') { return true }
+  }
+
+  false
 }
 
 fn Roster.find_or_add_group(edit self, group: Str) -> Size {

@@ -27,8 +27,22 @@ test "refuses the first bad line" {
     ("# a comment", Problem.bad_number),
     ("007 B Anna", Problem.repeated_number),
     ("7 A Sam", Problem.repeated_number),
+    ("8 A Anna9 A Ben", Problem.two_pupils),
+    ("8x A Anna9 A Ben", Problem.bad_number),
+    ("7 A Anna9 A Ben", Problem.repeated_number),
   )
   expect parse_lines(["7 A Sam", "", line, "9"]) fails bad and bad == BadLine { line: 3, problem }
+}
+
+test "two lines that run together are refused, whatever is between them" {
+  between = each("", " ", "\t", "\r", "\u{feff}", "\u{a0}", "\u{2028}")
+  line = "7 A {each("Sam", "Sam Bell", "Иван", "2")}{between}1{each(0..10)} B Tom"
+  expect parse_lines([line]) fails bad and bad.problem == :two_pupils
+}
+
+test "a name may have digits where they can't be a pupil's number" {
+  name = each("2", "Anna Lee 2", "Ben 2 Okafor", "Ben2 3", "4th Anna Lee", "A/ B: C٣ de Diaz")
+  expect parse_lines(["1 Year5 {name}"]).pupils[0].name == name
 }
 
 expect parse_lines([]).pupils == []

@@ -410,6 +410,16 @@ test "scores nothing if it can't use the roster" with scenarios {
   })
 }
 
+test "refuses a second roster" with scenarios {
+  with_tool(() => {
+    write_file("five", roster_contest_text)
+    write_file("juniors", "101 Juniors Anna Lee\n102 Juniors Ben Okafor\n")
+    write_file("seniors", "103 Seniors Dev Rao\n")
+    expect run_command("--roster juniors --roster seniors five", input: "103 Red BDAAC\n")
+      == refusal("--roster was given twice (see --help)")
+  })
+}
+
 test "refuses a roster that lost a line end" with scenarios {
   with_tool(() => {
     joined = "100 Seniors Dev Rao\n101 Juniors Anna Lee102 Juniors Ben Okafor\n103 Cara\n"

@@ -420,6 +420,41 @@ test "refuses a second roster" with scenarios {
   })
 }
 
+// The options are taken from the help, so that a new one is tried too.
+test "any option is accepted once, and refused twice" with scenarios {
+  with_tool(() => {
+    write_file("3", "")  // So 3 will do for a number or a file.
+    var tried = List<Text>()
+    for line in run_command("--help").stdout.lines() {
+      if not line.starts_with("  --") { continue }
+      (name, value) = line.trim().cut_text("  ").0.cut(' ')
+      spellings: List<Text> = if value is none { [name] } else { ["{name} 3", "{name}=3"] }
+      refused = refusal("{name} was given twice (see --help)")
+      for first in spellings {
+        expect run_command("{first} contest").exit_code == 0
+        for second in spellings {
+          expect run_command("{first} {second} contest") == refused
+          expect run_command("{first} contest {second}") == refused
+        }
+      }
+
+      tried.push(name)
+    }
+
+    expect tried.starts_with(["--min-gain", "--roster", "--space-blanks"])
+  })
+}
+
+test "a value or a file's name is never taken for a repeated option" with scenarios {
+  with_tool(() => {
+    write_file("3", "")
+    write_file("--space-blanks", three_sheets)
+    expect run_command("--min-gain 3 --roster 3 contest 3").exit_code == 0
+    expect run_command("--space-blanks contest -- --space-blanks")
+      == CommandResult { stdout: three_sheets_report }
+  })
+}
+
 test "refuses a roster that lost a line end" with scenarios {
   with_tool(() => {
     joined = "100 Seniors Dev Rao\n101 Juniors Anna Lee102 Juniors Ben Okafor\n103 Cara\n"

@@ -17,7 +17,8 @@ That prints [example/report.txt](example/report.txt), which ends:
 
 Without the second file, it reads the sheets from standard input. It exits with 0 if every sheet was
 scored, even if some were flagged, with 1 if some lines couldn't be scored, with 2 for a bad option
-or a file that it can't use, and with 3 if the report couldn't be written.
+or a file that it can't use, and with 3 if the report couldn't be written. An option that's given
+twice is a bad option, even with the same value.
 
 ## The contest file
     choices 4               # A to D

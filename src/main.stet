@@ -34,6 +34,24 @@ const some_not_scored: u8 = 1
 const bad_input: u8 = 2
 const output_lost: u8 = 3
 
+fn read_options() -> Options {
+  options = cli.read<Options>("scorer", reject_repeats: true)
+
+  // `reject_repeats` only covers the options that take a value.
+  var seen = Set<Text>()
+  for arg in Env.args() {
+    if arg == "--" { break }
+    if not arg.starts_with("--") { continue }
+    if seen.has(arg) {
+      fail cli.invalid("scorer", "{system.unquoted_line(arg)} was given twice")
+    }
+
+    seen.add(arg)
+  }
+
+  options
+}
+
 fn read_contest(file: cli.File) -> Contest { contests.parse(io.read_text(file.path())) }
 
 fn read_roster(file: cli.File) -> Roster {
@@ -51,7 +69,7 @@ fn describe(mistake: contests.Mistake) -> LogLine {
 }
 
 fn main() -> u8 {
-  options = cli.read<Options>("scorer") catch e { return cli.report(e) }
+  options = read_options() catch e { return cli.report(e) }
   contest = read_contest(options.contest) catch e {
     reason: LogLine = match e {
       contests.Mistake(mistake) => describe(mistake)

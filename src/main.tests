@@ -465,6 +465,44 @@ test "refuses a roster that lost a line end" with scenarios {
   })
 }
 
+test "refuses a group with a no-break space" with scenarios {
+  with_tool(() => {
+    expect run_with("101 Juniors Anna Lee\n102 Juniors\u{a0}Ben Okafor\n", "101 Red BDAAC\n")
+      == refusal("roster: line 2: the group has a no-break space")
+  })
+}
+
+test "a name may have a no-break space or a number, and a group a digit" with scenarios {
+  with_tool(() => {
+    roster = "101 Year5 Anna Lee 2\n102 Year5 Ben 2 Okafor\n103 6 Cara\u{a0}Maria de Diaz\n"
+    expect report_with(roster, "101 Red BDAAC\n102 Red BDAA.\n") == """
+      2 sheets scored, 0 not scored. 5 questions, 1 withdrawn. Full marks: 10.
+      Roster: 3 listed, 1 with no scored sheet. Sheets not on it: 0.
+
+      NO SCORED SHEET
+      Pupil 103 Cara\u{a0}Maria de Diaz (group 6): no sheet.
+
+      RESULTS, group Year5
+      Place  Overall  Pupil  Name          Booklet  Score  Right  Blank  Double  In master order
+          1        1    101  Anna Lee 2    Red         10      4      0       0  BDAAC
+          2        2    102  Ben 2 Okafor  Red          6      3      1       0  BDAA.
+
+      POPULAR WRONG ANSWERS, in the master lettering
+      Question  Key        Right  Blank  Double  Wrong (pupils)
+             1  B              2      0       0
+             2  D              2      0       0
+             3  A or C         2      0       0
+             4  withdrawn
+             5  C              1      1       0
+
+      SHEETS TO CHECK
+      A mix-up is flagged if undoing it gets at least 3 more right. No score was changed.
+      None.
+
+      """
+  })
+}
+
 test "lists a joined Windows roster's pupils, even if no sheet was scored" with scenarios {
   with_tool(() => {
     roster = "\u{feff}1\tМладшие\tИван   Петров \r\n\r\n\u{feff}2 Élèves Zoë\tMartin\r\n"

@@ -4,6 +4,9 @@ part proofs/run_together
 
 import ./sheets { PupilKey, key_of }
 
+// These look like spaces, but don't separate words.
+const no_break_spaces: List<Text> = ["\u{a0}", "\u{2007}", "\u{202f}"]
+
 // `number` is as the roster writes it, and `group` is a position in the roster's groups.
 pub data Pupil { number: Text, group: Size, name: Text }
 
@@ -16,6 +19,11 @@ pub type Roster {
 }
   claim every pupil in @pupils { pupil.group < @groups.size }
   claim every pupil in @pupils { sheets.is_all_digits(pupil.number) }
+
+  // No group is two words that only look apart.
+  claim every group in @groups {
+    every space in no_break_spaces { not group.contains(space) }
+  }
 
   // Each pupil is found under their own number and no other, so no two have the same one.
   claim every at, pupil in @pupils { @pupil_positions.get(key_of(pupil.number)) == at }

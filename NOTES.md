@@ -36,8 +36,8 @@ None.
 - A line with no gaps between its fields isn't scored.
 - A sheet with an unknown booklet code, or a letter beyond the choices, isn't scored. An unknown
   code is listed with the codes that there are, and no booklet is suggested.
-- A character that only looks right, such as a Cyrillic В for B or a no-break space, is neither
-  accepted nor pointed out. Its line isn't scored.
+- On a sheet, a character that only looks right, such as a Cyrillic В for B or a no-break space, is
+  neither accepted nor pointed out. Its line isn't scored.
 - The sheets file and the roster have no comments, so that a stray `#` can't hide a sheet or a pupil.
 - All three files are UTF-8, with lines that end in LF or CR LF. A byte order mark at the start of
   any line is ignored, so files can be joined.
@@ -72,8 +72,9 @@ With `--space-blanks`:
 
 With a roster:
 - It may be empty. It's refused if it can't be read or isn't UTF-8, or at its first line that has
-  fewer than three words, a number that isn't all digits, an earlier line's number, or a name that
-  seems to hold a second pupil. If a line has several of those, the first is its reason.
+  fewer than three words, a number that isn't all digits, an earlier line's number, a name that
+  seems to hold a second pupil, or a group with a no-break space. If a line has several of those, the
+  first is its reason.
 - A name is its words joined by single spaces, and a group is printed as the roster first writes it.
   Neither can put a control character in the report.
 - The summary counts the pupils listed, those with no scored sheet, and the scored sheets that aren't

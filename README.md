@@ -95,6 +95,10 @@ It does the same if two pupils seem to be on one line, as when joined files lack
 end in CR alone. So **a word of a name can't end in a digit from 0 to 9 if two or more words follow
 it.** `Anna Lee 2` and `Ben 2 Okafor` are names, but `Anna 2 Marie Lee` is refused.
 
+A group with a no-break space (U+00A0, U+2007 or U+202F) is refused too, though a name may have one.
+But **a misspelled or forgotten group can't be told from a new group.** `104 Anna Marie Lee` puts
+Marie Lee in the group Anna, so check the groups that the report names.
+
 The example prints [example/roster_report.txt](example/roster_report.txt), which includes:
 
     Roster: 6 listed, 1 with no scored sheet. Sheets not on it: 1.
@@ -162,6 +166,7 @@ Proved too, for any roster that has been read:
 - It has one pupil for each line that isn't empty, in order, with that line's number and group. No
   two pupils have the same number, and no two groups differ only in the case of A to Z.
 - No pupil's line is two lines run together, each with a number, a group and a name.
+- No group has any of the three no-break spaces.
 - Every roster pupil is either in their own group's results or listed with no scored sheet, never
   both. That list is in the roster's order. If any unscored line's first word is a missing pupil's
   number, the list names the first such line.
@@ -174,8 +179,8 @@ These are only tested:
 - That the files are split into the right lines, however they were saved and joined.
 - That the contest is the one in its file, and that a good file is accepted. Random contests are
   written out and read back, and damaged ones are tried.
-- That a good roster is accepted, a refusal names its first bad line, the names are those in the
-  file, and the groups are spelled and ordered as it first has them.
+- That a good roster is accepted, a refusal names its first bad line and the right reason, the names
+  are those in the file, and the groups are spelled and ordered as it first has them.
 - That the report prints every sheet, and has each score, count, flag and row number beside the
   right pupil or question, including the flags for repeated pupil numbers. On random contests of up
   to 12 questions and 13 lines, the command's whole report is compared with one that's worked out

@@ -54,6 +54,7 @@ pub table Problem | message: LogLine {
   bad_number      | "the pupil number must be all digits"
   repeated_number | "an earlier line has the same pupil number"
   two_pupils      | "two pupils seem to be on one line"
+  no_break_space  | "the group has a no-break space"
 }
 
 // True if the line begins with the pupil's number and group.
@@ -121,6 +122,7 @@ fn Roster.add_line(edit self, text: Str) {
   if not number.bytes.all(byte => byte.is_digit()) { fail Problem.bad_number }
   if @find(number) is not none { fail Problem.repeated_number }
   if hides_a_pupil(words[2..]) { fail Problem.two_pupils }
+  if no_break_spaces.any(space => group.contains(space)) { fail Problem.no_break_space }
 
   pupil = Pupil { number, group: @find_or_add_group(group), name: words[2..].join(" ") }
   @pupil_positions[key_of(number)] = @pupils.size
@@ -137,6 +139,7 @@ fn hides_a_pupil(name: [Str]) -> Bool {
 }
 
 fn Roster.find_or_add_group(edit self, group: Str) -> Size {
+  proved require every space in no_break_spaces { not group.contains(space) }
   claim @groups.get(result) is some(written) and written.bytes.equals_no_case_ascii(group)
 
   key = group.lower_ascii()

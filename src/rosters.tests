@@ -30,6 +30,11 @@ test "refuses the first bad line" {
     ("8 A Anna9 A Ben", Problem.two_pupils),
     ("8x A Anna9 A Ben", Problem.bad_number),
     ("7 A Anna9 A Ben", Problem.repeated_number),
+    ("8 A\u{a0}Anna Lee", Problem.no_break_space),
+    ("8 A\u{a0}Anna", Problem.too_few_words),
+    ("8x A\u{a0}Anna Lee", Problem.bad_number),
+    ("7 A\u{a0}Anna Lee", Problem.repeated_number),
+    ("8 A\u{a0}Anna Lee9 A Ben", Problem.two_pupils),
   )
   expect parse_lines(["7 A Sam", "", line, "9"]) fails bad and bad == BadLine { line: 3, problem }
 }
@@ -43,6 +48,13 @@ test "two lines that run together are refused, whatever is between them" {
 test "a name may have digits where they can't be a pupil's number" {
   name = each("2", "Anna Lee 2", "Ben 2 Okafor", "Ben2 3", "4th Anna Lee", "A/ B: C٣ de Diaz")
   expect parse_lines(["1 Year5 {name}"]).pupils[0].name == name
+}
+
+test "a no-break space is refused anywhere in a group, and kept in a name" {
+  space = each("\u{a0}", "\u{2007}", "\u{202f}")
+  word = each("{space}", "{space}A", "A{space}B", "A{space}")
+  expect parse_lines(["1 {word} Sam"]) fails bad and bad.problem == :no_break_space
+  expect parse_lines(["1 Città {word}"]).pupils[0].name == word
 }
 
 expect parse_lines([]).pupils == []

@@ -120,6 +120,10 @@ A sheet is flagged if another booklet, or moving one run of its marks up or down
 enough more answers right. That's 5 for 11 to 16 questions that count, 6 for 17 to 24, and 7 for 25
 to 32. `--min-gain N` sets it. Scored sheets that share a pupil number are flagged too.
 
+**A flag gives the best fit, whose row and score may not be the pupil's, so mend a sheet from the
+paper.** In the example's contest, `101 Red B.ACACBADACB` skipped row 2 and would have scored 33. Its
+flag says "Skipped row 5?" and 36, because that gets more right.
+
 In simulated contests of 24 questions with 5 choices and 4 booklets, a pupil who gets 70% right is
 flagged for at least 95% of wrong codes, and 85% of rows skipped in the first half. With no mix-up,
 at most 1% of pupils who get half right are flagged, and at most 12% of pure guessers. A weak sheet

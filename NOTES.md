@@ -56,6 +56,7 @@ None.
   equal fits are in the contest file's order, with the shift last.
 - A shift is only tried in the booklet that the sheet names. Two mix-ups on one sheet aren't looked
   for.
+- `--help` prints the help as soon as it's reached, so it isn't refused for being given twice.
 
 With `--space-blanks`:
 - A line of three words, whose third has a character for each row, is read as it is without the

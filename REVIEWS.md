@@ -1,4 +1,6 @@
 # Reviews
+The owner has settled every case in the two reviews of 2027-01-07. README.md and NOTES.md say what
+the program does today.
 
 ## 2027-01-07, at 1614de9
 **No bug found.** Some cases that could hurt a pupil are listed below, for the owner to decide.

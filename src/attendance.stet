@@ -58,6 +58,8 @@ pub proof fn every_pupil_is_ranked_or_missing(
 
   // The results have the same sheets as the batch.
   permutation_has_same_items(ranked.map(standing => standing.scored.sheet), batch.sheets)
+
+  // So a pupil has a sheet exactly when they're ranked.
   prove has_sheet(pupil, batch.sheets)
     == ranked.any(standing => standing.scored.sheet.pupil_key() == key)
   if missing(roster, batch) returns absent {

@@ -59,7 +59,7 @@ pub const long_contest_text: Str = """
 pub fn long_contest() -> Contest { contests.parse(long_contest_text) }
 
 // Red is in the master order. Full marks are BDAAC or BDCAC in Red, and BCDAC in Blue.
-pub const roster_contest_text: Str = """
+pub const five_question_contest_text: Str = """
   choices 4
   question 1 B 1
   question 2 D 2

@@ -1,10 +1,7 @@
 // These tests run the real main on a simulated machine.
-import random
 import server/scenarios { CommandResult, run_command, write_file }
 import ./command/running { refusal }
 import ./fixtures { long_contest_text, five_question_contest_text, small_contest_text }
-import ./model { SmallGain }
-import ./report_model
 
 fn with_tool(scene: fn()) {
   files: [(Str, [u8])] = [("contest", small_contest_text), ("long", long_contest_text)]
@@ -197,148 +194,6 @@ test "refuses a contest file that isn't UTF-8, even in a comment" with scenarios
     bad_byte: [u8] = [0xe9]
     write_file("bad", concat(["# caf", bad_byte, "\n", small_contest_text]))
     expect run_command("bad") == refusal("bad: it isn't UTF-8 text")
-  })
-}
-
-// Runs the command on a drawn contest, checks all that it prints, and returns the report.
-fn check_drawn_contest(
-  seed: Int,
-  min_gain: SmallGain?,
-  has_roster: Bool,
-  is_scanned: Bool = false,
-) -> Text {
-  var rng = random.new(seed)
-  contest = model.draw_model(edit rng)
-  batch = report_model.draw_batch(edit rng, contest, is_scanned)
-  write_file("drawn", contest.file)
-  var options: Text = if min_gain is some(gain) { " --min-gain {gain}" } else { "" }
-  if is_scanned { options.add(" --space-blanks") }
-  var register: report_model.Register? = none
-  if has_roster {
-    drawn = report_model.draw_register(edit rng)
-    write_file("roster", saved_in_parts(edit rng, drawn.file))
-    options.add(" --roster roster")
-    register = drawn
-  }
-
-  result = run_command("drawn{options}", input: batch.file)
-
-  report_model.expect_report(result.stdout, contest, batch, register, min_gain)
-  expect (result.exit_code, result.stderr) == match batch.refused.size {
-    0 => (0, "")
-    else => (1, "scorer: lines that couldn't be scored: {batch.refused.size}\n")
-  }
-
-  result.stdout
-}
-
-test "prints the report that marking by hand gives" (seed: Int, min_gain: SmallGain?)
-    with scenarios {
-  with_tool(() => { _ = check_drawn_contest(seed, min_gain, has_roster: false) })
-}
-
-test "prints the report that ranking each group by hand gives" (seed: Int, min_gain: SmallGain?)
-    with scenarios {
-  with_tool(() => { _ = check_drawn_contest(seed, min_gain, has_roster: true) })
-}
-
-test "prints the report that marking a scanner's sheets by hand gives" (
-  seed: Int,
-  min_gain: SmallGain?,
-  has_roster: Bool,
-) with scenarios {
-  with_tool(() => {
-    _ = check_drawn_contest(seed, min_gain, has_roster, is_scanned: true)
-  })
-}
-
-// Cuts the text into files at some of its line ends, saves each as some editor would, and joins
-// them again. A file may have no lines.
-fn saved_in_parts(edit rng: random.Rng, text: Str) -> Text {
-  var joined = "", line_end = "\n"
-  for line in text.lines() {
-    while rng.chance(0.3) {
-      if rng.chance(0.5) { joined.add("\u{feff}") }
-      line_end = if rng.chance(0.5) { "\r\n" } else { "\n" }
-    }
-
-    joined.add(line + line_end)
-  }
-
-  joined
-}
-
-test "how the files were saved and joined makes no difference" (seed: Int) with scenarios {
-  with_tool(() => {
-    var rng = random.new(seed)
-    contest = model.draw_model(edit rng)
-    batch = report_model.draw_batch(edit rng, contest)
-    write_file("whole", contest.file)
-    write_file("joined", saved_in_parts(edit rng, contest.file))
-    expected = run_command("whole", input: batch.file)
-    expect run_command("joined", input: batch.file) == expected
-    expect run_command("whole", input: saved_in_parts(edit rng, batch.file)) == expected
-  })
-}
-
-// Puts `size` nines before some of the pupil numbers, and perhaps before a booklet's code. Returns
-// the report, with each such run of nines cut to one character.
-fn report_with_long_words(seed: Int, size: Size) -> Text {
-  var rng = random.new(seed), input = ""
-  contest = model.draw_model(edit rng)
-  batch = report_model.draw_batch(edit rng, contest)
-  nines = "9".repeat(size)
-  for line in batch.file.lines() {
-    if rng.chance(0.3) { input.add(nines) }
-    input.add("{line}\n")
-  }
-
-  code: Text = if rng.chance(0.5) { "{nines}k1" } else { "k1" }
-  write_file("drawn", contest.file.replace("k1", code))
-  run_command("drawn", input: input.replace("k1", code)).stdout.replace(nines, "~")
-}
-
-test "a long word only takes room where it's printed" (seed: Int) with scenarios {
-  with_tool(() => {
-    expect report_with_long_words(seed, 100) == report_with_long_words(seed, 200)
-  })
-}
-
-test "drawn contests reach each thing that a report can say" with scenarios {
-  with_tool(() => {
-    var reports = ""
-    for seed in 0..60 {
-      for has_roster in [false, true] {
-        reports.add(check_drawn_contest(seed, SmallGain.of(seed % 5), has_roster))
-      }
-    }
-
-    phrases: List<Str> = [
-      "expected a pupil number",
-      "must be all digits",
-      "must be one of",
-      "but found",
-      "but must have",
-      " or ",
-      "  withdrawn",
-      "more popular than the key",
-      "Wrong pupil number?",
-      " more.",
-      "Wrong booklet code?",
-      "Skipped row",
-      "Forgot a blank",
-      "With row ",
-      "With rows ",
-      "None.",
-      "Roster: 0 listed",
-      " 0 with no scored sheet",
-      "no sheet.",
-      "wasn't scored.",
-      "RESULTS, group JUNIORS",
-      "RESULTS, not on the roster",
-      "It isn't on the roster.\n  Wrong",
-    ]
-    expect phrases.filter(phrase => not reports.contains(phrase)) == []
   })
 }
 

@@ -81,3 +81,14 @@ pub const five_question_contest_text: Str = """
   row 4 2 DABC
   row 5 4 CDAB
   """
+
+// Its only booklet is Red, where all right is BDACBADCABDC.
+pub fn twelve_question_contest_text() -> Text {
+  var questions = "choices 4\n", rows = "booklet Red\n"
+  for at, key in "BDACBADCABDC".char_list() {
+    questions.add("question {at + 1} {key} 2\n")
+    rows.add("row {at + 1} {at + 1} ABCD\n")
+  }
+
+  questions + rows
+}

@@ -69,6 +69,12 @@ test "a mistake in the contest file is told in full, and safely" {
     == refusal("contest: line 3: booklet {code}\\x1b needs 1 row, but has 0")
 }
 
+test "refuses a booklet that has a question twice" {
+  contest = five_question_contest_text.replace("\n\n", "\n").replace("row 4 2", "row 4 1")
+  expect run_scorer("101 Red BDAAC\n", contest)
+    == refusal("contest: line 17: question 1 is already in row 2")
+}
+
 test "refuses a contest file that isn't UTF-8, even in a comment" {
   bad_byte: [u8] = [0xe9]
   contest = concat(["# caf", bad_byte, "\n", small_contest_text])
@@ -81,6 +87,13 @@ test "refuses a second roster" {
     write_file("seniors", "103 Seniors Dev Rao\n")
     expect run_command("--roster juniors --roster seniors contest", input: "103 Red BDAAC\n")
       == refusal("--roster was given twice (see --help)")
+  })
+}
+
+test "refuses a second --space-blanks" {
+  on_machine(five_question_contest_text, () => {
+    expect run_command("--space-blanks contest --space-blanks", input: "101 Red BDAAC\n")
+      == refusal("--space-blanks was given twice (see --help)")
   })
 }
 

@@ -25,6 +25,31 @@ test "a pupil number of up to 30 digits is lined up" {
     .contains("Place  Pupil  Booklet")
 }
 
+test "a pupil number of over 30 digits isn't lined up" {
+  expect report_for("1 Red BDAAC\n{"2".repeat(31)} Red BDAA.\n3 Blue .C...\n") == """
+    3 sheets scored, 0 not scored. 5 questions, 1 withdrawn. Full marks: 10.
+
+    RESULTS
+    Place  Pupil  Booklet  Score  Right  Blank  Double  In master order
+        1      1  Red         10      4      0       0  BDAAC
+    2  2222222222222222222222222222222  Red  6  3  1  0  BDAA.
+        3      3  Blue         1      1      4       0  B....
+
+    POPULAR WRONG ANSWERS, in the master lettering
+    Question  Key        Right  Blank  Double  Wrong (pupils)
+           1  B              3      0       0
+           2  D              2      1       0
+           3  A or C         2      1       0
+           4  withdrawn
+           5  C              1      2       0
+
+    SHEETS TO CHECK
+    A mix-up is flagged if undoing it gets at least 3 more right. No score was changed.
+    None.
+
+    """
+}
+
 test "a long pupil number isn't lined up in a group's table, or in the last" {
   zeros = "0".repeat(30)
   report = report_for("{zeros}1 Red BDAAC\n{zeros}2 Red BDAAC", roster: "1 A Bo")

@@ -11,6 +11,12 @@ test "with no sheets, there's only a summary" {
   }
 }
 
+test "empty lines aren't sheets" {
+  expect run_scorer("\n \t\n") == CommandResult {
+    stdout: "0 sheets scored, 0 not scored. 5 questions, 1 withdrawn. Full marks: 10.\n",
+  }
+}
+
 test "counts a wrong answer together across booklets" {
   result = run_scorer("1 Red C...\n2 Blue .A..\n3 Blue .D..\n4 Red B...", small_contest_text)
   expect result.stdout.contains(

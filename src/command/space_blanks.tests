@@ -1,5 +1,6 @@
 // What the command makes of a scanner's lines, with `--space-blanks` and without it.
 import server/scenarios { CommandResult }
+import ../fixtures { five_question_contest_text, twelve_question_contest_text }
 import ./running { run_scorer }
 
 with scenarios
@@ -176,14 +177,9 @@ test "--space-blanks works with a roster, on standard input" {
 }
 
 test "a space is tried for a skipped row, as any blank is" {
-  var contest = "choices 4\n", rows = "booklet Red\n"
-  for at, key in "BDACBADCABDC".char_list() {
-    contest.add("question {at + 1} {key} 2\n")
-    rows.add("row {at + 1} {at + 1} ABCD\n")
-  }
-
+  contest = twelve_question_contest_text()
   lines = "101 Red BD ACBADCABD\n102 Red BDAC  DCAB C\n"
-  expect run_scorer(lines, contest + rows, options: "--space-blanks") == CommandResult {
+  expect run_scorer(lines, contest, options: "--space-blanks") == CommandResult {
     stdout: """
       2 sheets scored, 0 not scored. 12 questions, 0 withdrawn. Full marks: 24.
 
@@ -328,6 +324,41 @@ test "a line that ends in spaces is scored if its rows fit" {
              3  A or C         4      2       0
              4  withdrawn
              5  C              3      3       0
+
+      SHEETS TO CHECK
+      A mix-up is flagged if undoing it gets at least 3 more right. No score was changed.
+      None.
+
+      """,
+    stderr: "scorer: lines that couldn't be scored: 1\n",
+  }
+}
+
+test "a booklet that nobody used counts toward the longest code" {
+  var contest = five_question_contest_text + "\nbooklet Spare\n"
+  for row in 1..=5 { contest.add("row {row} {6 - row} BADC\n") }
+  lines = "101 Red    DAAC\n102 Red   DAAC\n103 Blue  BCDA \n"
+  expect run_scorer(lines, contest, options: "--space-blanks") == CommandResult {
+    exit_code: 1,
+    stdout: """
+      2 sheets scored, 1 not scored. 5 questions, 1 withdrawn. Full marks: 10.
+
+      NOT SCORED
+      Line 2: 102 Red   DAAC
+        expected 5 answers, but found 4
+
+      RESULTS
+      Place  Pupil  Booklet  Score  Right  Blank  Double  In master order
+          1    103  Blue        10      4      1       0  BDC.C
+          2    101  Red          9      3      1       0  .DAAC
+
+      POPULAR WRONG ANSWERS, in the master lettering
+      Question  Key        Right  Blank  Double  Wrong (pupils)
+             1  B              1      1       0
+             2  D              2      0       0
+             3  A or C         2      0       0
+             4  withdrawn
+             5  C              2      0       0
 
       SHEETS TO CHECK
       A mix-up is flagged if undoing it gets at least 3 more right. No score was changed.

@@ -1,8 +1,9 @@
 // Finds the pupils on the roster who have no scored sheet.
 
 import ./groups
+import ./pupil_numbers { PupilKey, key_of }
 import ./rosters { Pupil, Roster }
-import ./sheets { Batch, PupilKey, Rejected, Sheet, key_of }
+import ./sheets { Batch, Rejected, Sheet }
 import ./standings { Standing }
 
 // `unscored_line` is the first line that wasn't scored, and whose first word is the pupil's number.

@@ -2,8 +2,8 @@
 
 part proofs/places
 
+import ./pupil_numbers
 import ./rosters { Pupil, Roster }
-import ./sheets
 import ./standings { Standing }
 
 // `at` is the sheet's position in the overall results, and `place` is within its group.
@@ -109,7 +109,7 @@ pub proof fn every_sheet_is_in_one_table(roster: Roster, ranked: [Standing], at:
 // A sheet that has a pupil's number is in the table of that pupil's group.
 pub proof fn sheet_is_in_own_table(roster: Roster, ranked: [Standing], at: Size, pupil: Pupil) {
   require at < ranked.size, roster.pupils.has(pupil)
-  require ranked[at].scored.sheet.pupil_key() == sheets.key_of(pupil.number)
+  require ranked[at].scored.sheet.pupil_key() == pupil_numbers.key_of(pupil.number)
   require standings.is_in_listing_order(ranked.map(standing => standing.scored))
 
   claim if divide(roster, ranked) returns tables {

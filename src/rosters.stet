@@ -2,7 +2,7 @@
 
 part proofs/run_together
 
-import ./sheets { PupilKey, key_of }
+import ./pupil_numbers { PupilKey, key_of }
 
 // These look like spaces, but don't separate words.
 const no_break_spaces: List<Text> = ["\u{a0}", "\u{2007}", "\u{202f}"]
@@ -18,7 +18,7 @@ pub type Roster {
   group_positions: Map<Text, Size> = Map(),  // The keys are in lowercase.
 }
   claim every pupil in @pupils { pupil.group < @groups.size }
-  claim every pupil in @pupils { sheets.is_all_digits(pupil.number) }
+  claim every pupil in @pupils { pupil_numbers.is_all_digits(pupil.number) }
 
   // No group is two words that only look apart.
   claim every group in @groups {
@@ -51,7 +51,7 @@ pub data BadLine { line: Int, problem: Problem }
 
 pub table Problem | message: LogLine {
   too_few_words   | "expected a pupil number, a group and a name"
-  bad_number      | "the pupil number must be all digits"
+  bad_number      | pupil_numbers.invalid_reason
   repeated_number | "an earlier line has the same pupil number"
   two_pupils      | "two pupils seem to be on one line"
   no_break_space  | "the group has a no-break space"
@@ -66,7 +66,7 @@ spec fn begins_with(text: [u8], pupil: Pupil, groups: [Text]) -> Bool {
 }
 
 spec fn is_a_pupil(text: [u8]) -> Bool {
-  text.word_list() is [number, _, _, ..] and sheets.is_all_digits(number)
+  text.word_list() is [number, _, _, ..] and pupil_numbers.is_all_digits(number)
 }
 
 // True if a line end, put somewhere in the line, would leave a pupil on each side.
@@ -119,7 +119,7 @@ fn Roster.add_line(edit self, text: Str) {
 
   words = text.words().list()
   [number, group, _, ..] = words else fail Problem.too_few_words
-  if not number.bytes.all(byte => byte.is_digit()) { fail Problem.bad_number }
+  if not pupil_numbers.is_valid(number) { fail Problem.bad_number }
   if @find(number) is not none { fail Problem.repeated_number }
   if hides_a_pupil(words[2..]) { fail Problem.two_pupils }
   if no_break_spaces.any(space => group.contains(space)) { fail Problem.no_break_space }

@@ -1,9 +1,8 @@
 // The sheets file, which has a line such as `104 Red BD.A*C` for each answer sheet.
 
-part proofs/pupils
-
 import ./contests { Contest }
 import ./marks { ChoiceCount, Mark }
+import ./pupil_numbers { PupilKey }
 import ./scanner
 
 // `booklet` is a position in the contest's booklets, and `marks` has one mark for each of its rows.
@@ -35,15 +34,11 @@ pub spec fn spells(contest: Contest, text: [u8], sheet: Sheet) -> Bool {
   [pupil, code, answers] = text.word_list() else return false
   symbols = utf8_chars(answers)
   sheet.pupil.bytes == pupil
-    and is_all_digits(pupil)
+    and pupil_numbers.is_all_digits(pupil)
     and contest.booklets.get(sheet.booklet) is some(booklet)
     and booklet.code.bytes.equals_no_case_ascii(code)
     and sheet.marks.size == symbols.size == contest.questions.size
     and every at, mark in sheet.marks { marks.stands_for(symbols[at], mark, contest.choice_count) }
-}
-
-pub spec fn is_all_digits(word: [u8]) -> Bool {
-  every byte in word { '0' <= byte <= '9' }
 }
 
 // True if the line really has this problem.
@@ -52,7 +47,7 @@ pub spec fn has_problem(contest: Contest, text: [u8], problem: Problem) -> Bool 
   symbols = utf8_chars(answers)
   match problem {
     :not_three_fields => false
-    :bad_pupil_number => not is_all_digits(pupil)
+    :bad_pupil_number => not pupil_numbers.is_all_digits(pupil)
     :unknown_booklet => every booklet in contest.booklets {
       not booklet.code.bytes.equals_no_case_ascii(code)
     }
@@ -166,7 +161,7 @@ fn parse_sheet(contest: Contest, line: Int, text: Str, counts_end_spaces: Bool) 
   claim if fails problem { has_problem(contest, text, problem) }
 
   [pupil, code, answers] = text.words().list() else fail Problem.not_three_fields
-  if not pupil.bytes.all(byte => byte.is_digit()) { fail Problem.bad_pupil_number }
+  if not pupil_numbers.is_valid(pupil) { fail Problem.bad_pupil_number }
   booklet = contest.find_booklet(code) else fail Problem.unknown_booklet
 
   // A line is never padded or cut to fit, since nothing says which of its marks went astray.
@@ -203,7 +198,7 @@ pub fn Problem.message(self, contest: Contest) -> Text {
   match self {
     :not_three_fields =>
       "expected a pupil number, a booklet code and the answers, with . for a blank"
-    :bad_pupil_number => "the pupil number must be all digits"
+    :bad_pupil_number => "{pupil_numbers.invalid_reason}"
     :unknown_booklet =>
       "the booklet must be one of {contest.booklets.map(booklet => booklet.code).join(", ")}"
     :wrong_length(size, counts_end_spaces) => {
@@ -217,31 +212,7 @@ pub fn Problem.message(self, contest: Contest) -> Text {
   }
 }
 
-// Sorts pupil numbers by value, however long they are. 007 and 7 have the same key.
-pub type PupilKey = (Int, Text)
-
-pub fn key_of(number: Str) -> PupilKey {
-  digits = number[number.skip(0, "0")..]
-  (digits.size, digits)
-}
-
-pub fn Sheet.pupil_key(self) -> PupilKey { key_of(@pupil) }
-
-// Keys are equal, and are in order, just as the numbers are.
-pub proof fn keys_compare_as_numbers(a: Str, b: Str) {
-  require is_all_digits(a), is_all_digits(b)
-  claim (key_of(a) < key_of(b)) == (number_of(a) < number_of(b))
-  claim (key_of(a) == key_of(b)) == (number_of(a) == number_of(b))
-
-  start_a = a.bytes.skip(0, "0")
-  start_b = b.bytes.skip(0, "0")
-  zeros_add_nothing(a, start_a)
-  zeros_add_nothing(b, start_b)
-  digits_compare(a.bytes[start_a..], b.bytes[start_b..])
-  digits_compare(b.bytes[start_b..], a.bytes[start_a..])
-}
-
-pub spec fn number_of(digits: [u8]) -> Int { value_of_digits(digits, 10) }
+pub fn Sheet.pupil_key(self) -> PupilKey { pupil_numbers.key_of(@pupil) }
 
 // Returns each pupil's lines, in order.
 pub fn lines_by_pupil(sheets: [Sheet]) -> Map<PupilKey, List<Int>> {

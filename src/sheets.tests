@@ -37,9 +37,6 @@ test "a bad line doesn't stop the others" (junk: Text) {
   expect batch.rejected.map(rejected => rejected.line) == [2]
 }
 
-expect key_of("007") == key_of("7")
-expect key_of("000") < key_of("9") < key_of("10") < key_of("99999999999999999999999")
-
 // Returns ABCD, with a space in each row whose bit is set.
 fn answers_with(blanks: Int) -> Text {
   var answers = ""

@@ -1,5 +1,5 @@
 // Why pupil keys compare as numbers do.
-part of sheets
+part of pupil_numbers
 
 proof fn zeros_add_nothing(digits: [u8], zeros: Int) {
   require 0 <= zeros <= digits.size, every at in 0..zeros { digits[at] == '0' }

@@ -102,61 +102,3 @@ pub proof fn counts_agree(questions: [Question], booklet: Booklet, marks: [Mark]
   by_question = positions.map(at => earned(questions[at], answers[at]) > 0)
   booklets.count_in_either_order(booklet, by_row, by_question, questions.size)
 }
-
-// Two pupils who made the same choices get the same score, whichever booklets they had. They may
-// even differ on the withdrawn questions.
-pub proof fn same_choices_earn_the_same(
-  questions: [Question],
-  choices: [Mark],
-  a: Booklet,
-  marks_a: [Mark],
-  b: Booklet,
-  marks_b: [Mark],
-) {
-  require shows_choices(a, marks_a, questions, choices)
-  require shows_choices(b, marks_b, questions, choices)
-  require can_be_scored(questions, a, marks_a), can_be_scored(questions, b, marks_b)
-
-  claim if score(questions, a.to_master(marks_a)) returns score_a {
-    if score(questions, b.to_master(marks_b)) returns score_b { score_a == score_b }
-  }
-
-  // The first sheet earns what the master choices do.
-  earns_what_was_chosen(questions, choices, a, marks_a)
-
-  // So does the second.
-  earns_what_was_chosen(questions, choices, b, marks_b)
-}
-
-proof fn earns_what_was_chosen(
-  questions: [Question],
-  choices: [Mark],
-  booklet: Booklet,
-  marks: [Mark],
-) {
-  require shows_choices(booklet, marks, questions, choices),
-    can_be_scored(questions, booklet, marks)
-
-  claim if booklet.to_master(marks) returns answers {
-    total_earned(questions, answers) == total_earned(questions, choices)
-  }
-
-  if booklet.to_master(marks) returns answers {
-    prove every at in 0..questions.size {
-      earned(questions[at], answers[at]) == earned(questions[at], choices[at])
-    }
-  }
-}
-
-// True if the marks are how a pupil with this booklet would enter these master choices.
-pub spec fn shows_choices(
-  booklet: Booklet,
-  marks: [Mark],
-  questions: [Question],
-  choices: [Mark],
-) -> Bool {
-  marks.size == booklet.rows.size == questions.size == choices.size
-    and every at, row in booklet.rows {
-      questions[row.question] is :withdrawn or booklets.means(row, marks[at], choices[row.question])
-    }
-}

@@ -26,6 +26,7 @@ pub spec fn is_scored_as_marked(contest: Contest, scored: Scored) -> Bool {
 }
 
 // Two scored sheets that show the same choices have the same score, whichever booklets they name.
+// They may even differ on the withdrawn questions.
 pub proof fn same_choices_tie(contest: Contest, choices: [Mark], a: Scored, b: Scored) {
   require is_scored_as_marked(contest, a), is_scored_as_marked(contest, b)
   require sheet_shows(contest, a.sheet, choices), sheet_shows(contest, b.sheet, choices)
@@ -44,9 +45,14 @@ proof fn scores_what_was_chosen(contest: Contest, choices: [Mark], scored: Score
   }
 }
 
+// True if the marks are how a pupil with the sheet's booklet would enter these master choices.
 pub spec fn sheet_shows(contest: Contest, sheet: Sheet, choices: [Mark]) -> Bool {
   contest.booklets.get(sheet.booklet) is some(booklet)
-    and scoring.shows_choices(booklet, sheet.marks, contest.questions, choices)
+    and sheet.marks.size == booklet.rows.size == contest.questions.size == choices.size
+    and every at, row in booklet.rows {
+      contest.questions[row.question] is :withdrawn
+        or booklets.means(row, sheet.marks[at], choices[row.question])
+    }
 }
 
 fn score_sheet(contest: Contest, sheet: Sheet) -> Scored {

@@ -68,7 +68,6 @@ pub fn rank(contest: Contest, sheets: [Sheet]) -> List<Standing> {
   proved require every sheet in sheets { belongs_to(contest, sheet) }
   claim is_permutation(result.map(standing => standing.scored.sheet), sheets)
   claim every standing in result { is_scored_as_marked(contest, standing.scored) }
-  claim are_places_fair(result)
   claim are_places_exact(result)
   claim is_in_listing_order(result.map(standing => standing.scored))
 
@@ -83,14 +82,8 @@ pub fn rank(contest: Contest, sheets: [Sheet]) -> List<Standing> {
   standings
 }
 
-// True if a higher score always has a better place, and equal scores share one.
-pub spec fn are_places_fair(standings: [Standing]) -> Bool {
-  every a in standings {
-    every b in standings { (a.scored.score > b.scored.score) == (a.place < b.place) }
-  }
-}
-
-// True if each place is one more than the number of sheets that scored higher.
+// True if each place is one more than the number of sheets that scored higher. So a higher score
+// always has a better place, and equal scores share one.
 pub spec fn are_places_exact(standings: [Standing]) -> Bool {
   every standing in standings {
     standing.place == 1 + standings.count(other => other.scored.score > standing.scored.score)
@@ -114,7 +107,6 @@ fn assign_places(ranked: [Scored]) -> List<Standing> {
   }
 
   claim result.map(standing => standing.scored) == ranked
-  claim are_places_fair(result)
   claim are_places_exact(result)
 
   places = places_of(ranked.map(scored => scored.score))

@@ -48,12 +48,8 @@ These are the ones that neither SPEC.md nor README.md gives.
   accepted nor pointed out. Its line isn't scored.
 
 ### Sheets with `--space-blanks`
-- A line of three words, whose third has a character for each row, is read as it is without the
-  option, whatever spaces are around it.
 - A gap that's narrower than the scanner's is accepted.
-- With no space straight after its last mark, a short line takes its first rows from the spaces after
-  the gap only if there are enough to make it fit. Otherwise its length is counted from the first mark.
-- A line with no marks is all blank if it ends in a space for each row, after a gap of any width.
+- Unless a space comes straight after the last mark, a wrong length is counted from the first mark.
 - A line with a tab between two marks has too many fields, and isn't scored.
 
 ### Results

@@ -66,11 +66,18 @@ The scanner pads each booklet code to the length of the contest's longest, write
 then a character for each row, and writes nothing after the last row. Every booklet in the contest
 file counts toward the longest code, even one that nobody used. A gap with tabs ends at its last tab.
 
-That gap is never taken for rows before a mark. So `"103 Red  DAAC"` has only four answers and isn't
-scored, and you'd mend it by typing `.` in the row that's blank on the paper. If a space comes
-straight after the last mark, every space after the gap is a row. So `"103 Red   DAAC "` isn't scored
-either: "expected 5 answers, but found 6, counting the spaces at the end". On other lines, blank rows
-at the top are counted back from the last mark.
+If a line has a mark for every row, with no spaces between them, the spaces around them aren't rows.
+On any other line, each space between the marks or straight after the last one is a row. Blank rows
+at the top run into the gap, so they depend on how the line ends:
+
+1. If a space comes straight after the last mark, every space after the gap is a row.
+2. If none does, a short line takes the rows that it lacks from the spaces after the gap, so long as
+   there are enough.
+3. A line with no marks is all blank if it ends in a space for each row, after a gap of any width.
+
+So the gap is never taken for rows before a mark. `"103 Red  DAAC"` has only four answers and isn't
+scored, and you'd mend it by typing `.` in the row that's blank on the paper. `"103 Red   DAAC "`
+isn't scored either: "expected 5 answers, but found 6, counting the spaces at the end".
 
 **Some damaged lines look just like good ones, and are scored with their answers moved.** One is a
 short line after a wider gap: `"103 Red   BDAA"` is read as `.BDAA`, even if the paper has `BDAA.`.

@@ -68,7 +68,7 @@ fn not_scored(contest: Contest, rejected: [Rejected]) -> Text {
   var text = "NOT SCORED\n"
   for each in rejected {
     text.add(safe_line("Line {each.line}: {each.text.replace("\t", " ")}"))
-    text.add(safe_line("  {each.problem.message(contest)}"))
+    text.add(safe_line("  {each.reason(contest)}"))
   }
 
   text

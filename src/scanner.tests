@@ -1,7 +1,7 @@
 import ./fixtures { small_contest, small_contest_text }
 
 // The contest has four rows, and its booklets are Red and Blue.
-fn dotted(line: Str) -> Text { with_dots(small_contest(), line) }
+fn dotted(line: Str) -> Text { with_dots(small_contest(), line).text }
 
 test "each space between the marks or after them is a row" {
   expect dotted("1 Red A  D") == "1 Red A..D"
@@ -41,6 +41,12 @@ test "with a space after the last mark, every space after the gap is a row" {
   expect dotted("1 Red  \t \t BCD ") == "1 Red  \t \t.BCD."
 }
 
+test "only a space straight after the last mark counts as a space at the end" {
+  expect with_dots(small_contest(), each("1 Red ABC ", "1 Red A CD \t")).counts_end_spaces
+  line = each("1 Red A C", "1 Red ABC\t ", "1 Red ABCD ", "1 Red      ")
+  expect not with_dots(small_contest(), line).counts_end_spaces
+}
+
 test "the gap and a code's padding are never taken for rows" {
   line =
     each("1 Blue ABC", "1 Blue  AB", "1 Red  ABC", "1 Red   AB", "1 Red    \tABC", "1 Red\t AB")
@@ -49,9 +55,9 @@ test "the gap and a code's padding are never taken for rows" {
 
 test "padding is counted in characters" {
   contest = contests.parse(small_contest_text.replace("Blue", "Синий"))
-  expect with_dots(contest, "1 Синий  BCD") == "1 Синий .BCD"
-  expect with_dots(contest, "1 Red    BCD") == "1 Red   .BCD"
-  expect with_dots(contest, "1 Red   ABC") == "1 Red   ABC"
+  expect with_dots(contest, "1 Синий  BCD").text == "1 Синий .BCD"
+  expect with_dots(contest, "1 Red    BCD").text == "1 Red   .BCD"
+  expect with_dots(contest, "1 Red   ABC").text == "1 Red   ABC"
 }
 
 test "a line with no marks needs a space for each row" {

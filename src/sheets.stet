@@ -16,14 +16,15 @@ pub spec fn belongs_to(contest: Contest, sheet: Sheet) -> Bool {
     and every mark in sheet.marks { marks.is_offered(mark, contest.choice_count) }
 }
 
-// A line that can't be scored.
-pub data Rejected { line: Int, text: Text, problem: Problem }
+// A line that can't be scored. `text` is trimmed, so `counts_end_spaces` says whether spaces at its
+// end were taken for rows.
+pub data Rejected { line: Int, text: Text, problem: Problem, counts_end_spaces: Bool }
 
 pub type Problem =
   | not_three_fields
   | bad_pupil_number
   | unknown_booklet
-  | wrong_length(size: Size, counts_end_spaces: Bool)
+  | wrong_length(size: Size)
   | bad_mark(row: Int, symbol: Char)
 
 pub data Batch { sheets: List<Sheet>, rejected: List<Rejected> }
@@ -51,7 +52,7 @@ pub spec fn has_problem(contest: Contest, text: [u8], problem: Problem) -> Bool 
     :unknown_booklet => every booklet in contest.booklets {
       not booklet.code.bytes.equals_no_case_ascii(code)
     }
-    :wrong_length(size, _) => size == symbols.size and size != contest.questions.size
+    :wrong_length(size) => size == symbols.size and size != contest.questions.size
     :bad_mark(row, symbol) => symbols.get(row - 1) == Int(symbol) and every mark: Mark {
       not marks.stands_for(Int(symbol), mark, contest.choice_count)
     }
@@ -72,7 +73,7 @@ pub proof fn good_lines_have_no_problem(
 // A line that's scored without `space_blanks` is read just the same with it.
 pub proof fn good_lines_get_no_dots(contest: Contest, text: Str, sheet: Sheet) {
   require spells(contest, text, sheet)
-  claim scanner.with_dots(contest, text) == text
+  claim scanner.with_dots(contest, text).text == text
 }
 
 // Spaces that are added to the end of a line never move a mark. If it's still scored at all, it has
@@ -85,12 +86,12 @@ pub proof fn stray_spaces_move_no_mark(
   b: Sheet,
 ) {
   require scanner.adds_spaces(text, longer)
-  require spells(contest, scanner.with_dots(contest, text), a)
-  require spells(contest, scanner.with_dots(contest, longer), b)
+  require spells(contest, scanner.with_dots(contest, text).text, a)
+  require spells(contest, scanner.with_dots(contest, longer).text, b)
   claim a.marks == b.marks
 
-  dotted = scanner.with_dots(contest, text)
-  longer_dotted = scanner.with_dots(contest, longer)
+  dotted = scanner.with_dots(contest, text).text
+  longer_dotted = scanner.with_dots(contest, longer).text
   scanner.same_answers(contest, text, longer, dotted, longer_dotted)
 }
 
@@ -106,7 +107,11 @@ pub fn parse_lines(contest: Contest, lines: [Str], space_blanks: Bool = false) -
   // Each sheet is what its own line says.
   claim every sheet in result.sheets {
     lines.get(sheet.line - 1) is some(text)
-      and spells(contest, if space_blanks { scanner.with_dots(contest, text) } else { text }, sheet)
+      and spells(
+        contest,
+        if space_blanks { scanner.with_dots(contest, text).text } else { text },
+        sheet,
+      )
   }
 
   claim every sheet in result.sheets { belongs_to(contest, sheet) }
@@ -117,7 +122,7 @@ pub fn parse_lines(contest: Contest, lines: [Str], space_blanks: Bool = false) -
       and each.text == text.trim()
       and has_problem(
         contest,
-        if space_blanks { scanner.with_dots(contest, text) } else { text },
+        if space_blanks { scanner.with_dots(contest, text).text } else { text },
         each.problem,
       )
   }
@@ -134,10 +139,10 @@ pub fn parse_lines(contest: Contest, lines: [Str], space_blanks: Bool = false) -
 
     if text.is_blank() { continue }
     line = at + 1
-    typed: Str = if space_blanks { scanner.with_dots(contest, text) } else { text }
-    counts_end_spaces = space_blanks and scanner.has_space_after_last_word(text)
-    sheet = parse_sheet(contest, line, typed, counts_end_spaces) catch problem {
-      batch.rejected.push(Rejected { line, text: text.trim(), problem })
+    dotted = if space_blanks { scanner.with_dots(contest, text) } else { none }
+    sheet = parse_sheet(contest, line, dotted?.text else text) catch problem {
+      counts_end_spaces = dotted?.counts_end_spaces else false
+      batch.rejected.push(Rejected { line, text: text.trim(), problem, counts_end_spaces })
       continue
     }
 
@@ -151,8 +156,7 @@ pub spec fn times_listed(batch: Batch, line: Int) -> Int {
   batch.sheets.count(sheet => sheet.line == line) + batch.rejected.count(each => each.line == line)
 }
 
-// `counts_end_spaces` is true if the last dots in `text` were spaces, which the report can't show.
-fn parse_sheet(contest: Contest, line: Int, text: Str, counts_end_spaces: Bool) -> Sheet {
+fn parse_sheet(contest: Contest, line: Int, text: Str) -> Sheet {
   claim if succeeds {
     result.line == line and result.marks.size == contest.questions.size
   }
@@ -166,9 +170,7 @@ fn parse_sheet(contest: Contest, line: Int, text: Str, counts_end_spaces: Bool) 
 
   // A line is never padded or cut to fit, since nothing says which of its marks went astray.
   symbols = answers.char_list()
-  if symbols.size != contest.questions.size {
-    fail Problem.wrong_length(symbols.size, counts_end_spaces)
-  }
+  if symbols.size != contest.questions.size { fail Problem.wrong_length(symbols.size) }
 
   Sheet { line, pupil, booklet, marks: parse_marks(symbols, contest.choice_count) }
 }
@@ -194,15 +196,15 @@ fn parse_marks(symbols: [Char], choice_count: ChoiceCount) -> List<Mark> {
   parsed
 }
 
-pub fn Problem.message(self, contest: Contest) -> Text {
-  match self {
+pub fn Rejected.reason(self, contest: Contest) -> Text {
+  match @problem {
     :not_three_fields =>
       "expected a pupil number, a booklet code and the answers, with . for a blank"
     :bad_pupil_number => "{pupil_numbers.invalid_reason}"
     :unknown_booklet =>
       "the booklet must be one of {contest.booklets.map(booklet => booklet.code).join(", ")}"
-    :wrong_length(size, counts_end_spaces) => {
-      hint = if counts_end_spaces { ", counting the spaces at the end" } else { "" }
+    :wrong_length(size) => {
+      hint = if @counts_end_spaces { ", counting the spaces at the end" } else { "" }
       "expected {contest.questions.size.with_noun("answer", "answers")}, but found {size}{hint}"
     }
     :bad_mark(row, symbol) => {

@@ -10,7 +10,7 @@ test "reads a sheet, whatever its spacing and case" {
 fn reason_for(line: Str) -> Text {
   contest = small_contest()
   [rejected] = parse_lines(contest, [line]).rejected else return "accepted"
-  rejected.problem.message(contest)
+  rejected.reason(contest)
 }
 
 test "says why a line can't be scored" {
@@ -83,7 +83,7 @@ test "a scanner's line with stray spaces keeps its answers, or else isn't scored
     expect longer == good
   } else {
     expect longer.sheets == []
-    expect longer.rejected.map(rejected => rejected.problem.message(contest))
+    expect longer.rejected.map(rejected => rejected.reason(contest))
       == ["expected 4 answers, but found {4 + added}, counting the spaces at the end"]
   }
 }

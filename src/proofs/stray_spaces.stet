@@ -3,14 +3,16 @@ part of scanner
 
 // Added spaces can only widen a line's rows, so if both lines fit, their rows are the same.
 pub proof fn same_answers(contest: Contest, line: Str, longer: Str, a: Str, b: Str) {
-  require adds_spaces(line, longer), with_dots(contest, line) == a, with_dots(contest, longer) == b
+  require adds_spaces(line, longer),
+    with_dots(contest, line).text == a,
+    with_dots(contest, longer).text == b
   require is_full(contest, a), is_full(contest, b)
   claim a.bytes.word_list()[2] == b.bytes.word_list()[2]
 
   same_words(line, longer)
   if not is_full(contest, line) {
-    (start, end) = find_rows(contest, line)
-    (from, to) = find_rows(contest, longer)
+    (start, end) = rows_of(contest, line)
+    (from, to) = rows_of(contest, longer)
     answers_are_the_rows(contest, line, start, end, a)
     answers_are_the_rows(contest, longer, from, to, b)
     if first_mark_of(line) < line.size {
@@ -29,6 +31,14 @@ pub proof fn same_answers(contest: Contest, line: Str, longer: Str, a: Str, b: S
 
     prove line.bytes[start..end] == longer.bytes[from..to]
   }
+}
+
+// Where `with_dots` takes the line's rows to start and end.
+spec fn rows_of(contest: Contest, line: Str) -> (Int, Int) {
+  claim surrounds_the_marks(line, result.0, result.1)
+
+  fields = find_fields(line)
+  (fields.first_mark - blank_rows_at_top(contest, fields), fields.first_mark + fields.marks.size)
 }
 
 spec fn is_full(contest: Contest, line: [u8]) -> Bool {
@@ -55,8 +65,8 @@ spec fn surrounds_the_marks(line: [u8], start: Int, end: Int) -> Bool {
 proof fn rows_only_grow(contest: Contest, line: Str, longer: Str) {
   require adds_spaces(line, longer), first_mark_of(line) < line.size
   claim first_mark_of(longer) == first_mark_of(line)
-  claim if find_rows(contest, line) returns a {
-    if find_rows(contest, longer) returns b { b.0 <= a.0 and a.1 <= b.1 }
+  claim if rows_of(contest, line) returns a {
+    if rows_of(contest, longer) returns b { b.0 <= a.0 and a.1 <= b.1 }
   }
 
   same_code_end(line, longer)
@@ -80,8 +90,8 @@ proof fn rows_only_grow(contest: Contest, line: Str, longer: Str) {
 
 proof fn answers_are_the_rows(contest: Contest, line: Str, start: Size, end: Size, dotted: Str) {
   require not is_full(contest, line),
-    find_rows(contest, line) == (start, end),
-    with_dots(contest, line) == dotted
+    rows_of(contest, line) == (start, end),
+    with_dots(contest, line).text == dotted
   claim if dotted.bytes.word_list() is [_, _, answers] {
     answers == line.bytes[start..end].replace(" ", ".")
       and answers.char_count() == line.bytes[start..end].char_count()

@@ -4,13 +4,13 @@ import printf
 import unicode { Align }
 import ./attendance { Missing }
 import ./contests { Contest }
-import ./groups
-import ./marks
+import ./groups { Entry, Tables }
+import ./marks { Mark }
 import ./mixups { MinGain, Mixup }
 import ./rosters { Roster }
 import ./scoring
 import ./sheets { Batch, Rejected, Sheet }
-import ./standings { Scored, Standing }
+import ./standings { Standing }
 import ./tallies
 
 pub fn render(contest: Contest, batch: Batch, roster: Roster?, min_gain: MinGain) -> Text {
@@ -19,32 +19,86 @@ pub fn render(contest: Contest, batch: Batch, roster: Roster?, min_gain: MinGain
 
   ranked = standings.rank(contest, batch.sheets)
   lines_by_pupil = sheets.lines_by_pupil(batch.sheets)
-  flags = ranked.map(standing => {
-    sheet = standing.scored.sheet
-    roster_flags(roster, sheet)
-      + repeat_flags(sheet, lines_by_pupil[sheet.pupil_key()])
-      + mixup_flags(contest, sheet, min_gain)
+  outcomes = ranked.map(standing => {
+    lines = lines_by_pupil[standing.scored.sheet.pupil_key()]
+    outcome_of(contest, roster, standing, lines, min_gain)
   })
 
-  var sections: List<Text> = [summary(contest, batch)]
-  if not batch.rejected.is_empty() { sections.push(not_scored(contest, batch.rejected)) }
-  if roster is some(listed) {
-    missing = attendance.missing(listed, batch)
-    sections[0].add(roster_summary(listed, batch, missing))
-    if not missing.is_empty() { sections.push(no_scored_sheet(listed, missing)) }
+  var sections = List<Text>()
+  match roster {
+    none => {
+      sections.push(summary(contest, batch))
+      sections.push(not_scored(contest, batch.rejected))
+      sections.push(results(outcomes))
+    }
+    some(listed) => {
+      missing = attendance.missing(listed, batch)
+      tables = groups.divide(listed, ranked)
+      sections.push(summary(contest, batch) + roster_summary(listed, missing, tables))
+      sections.push(not_scored(contest, batch.rejected))
+      sections.push(no_scored_sheet(listed, missing))
+      for at, group in listed.groups {
+        sections.push(group_results(group, tables.by_group[at], outcomes))
+      }
+
+      sections.push(unlisted_results(tables.unlisted, outcomes))
+    }
   }
 
   if not ranked.is_empty() {
-    match roster {
-      some(listed) => sections.append(results_by_group(contest, listed, ranked, flags))
-      none => sections.push(results(contest, ranked, flags))
-    }
-
     sections.push(wrong_answers(contest, ranked))
-    sections.push(sheets_to_check(contest, roster, ranked, flags, min_gain))
+    sections.push(sheets_to_check(outcomes, min_gain))
   }
 
+  sections.retain(section => not section.is_empty())  // Those had nothing to list.
   sections.join("\n")
+}
+
+// All that the report says about one scored sheet.
+data Outcome {
+  sheet: read Sheet,
+  name: Str?,  // This is none unless a roster has the sheet's pupil number.
+  code: Str,
+  place: Int,  // This is among all the scored sheets.
+  score: Int,
+  right: Int,
+  answers: [Mark],
+  flags: List<Text>,  // These are the reasons to check the sheet.
+}
+
+// `lines` has every line with this sheet's pupil number, including its own.
+fn outcome_of(
+  contest: Contest,
+  roster: Roster?,
+  standing: Standing,
+  lines: [Int],
+  min_gain: MinGain,
+) -> Outcome {
+  proved require sheets.belongs_to(contest, standing.scored.sheet)
+  proved require standings.is_scored_as_marked(contest, standing.scored)
+
+  scored = standing.scored
+  sheet = scored.sheet
+  name: Str? = roster?.find(sheet.pupil)?.name
+
+  var flags = List<Text>()
+  if roster is not none and name is none {
+    flags.push("Wrong pupil number? It isn't on the roster.")
+  }
+
+  flags.append(repeat_flags(sheet, lines))
+  flags.append(mixup_flags(contest, sheet, min_gain))
+
+  Outcome {
+    sheet,
+    name,
+    code: contest.booklets[sheet.booklet].code,
+    place: standing.place,
+    score: scored.score,
+    right: scoring.count_right(contest.questions, scored.answers),
+    answers: scored.answers,
+    flags,
+  }
 }
 
 spec fn are_scored(contest: Contest, ranked: [Standing]) -> Bool {
@@ -58,13 +112,14 @@ fn summary(contest: Contest, batch: Batch) -> Text {
     + "{questions}, {withdrawn} withdrawn. Full marks: {contest.top_score()}.\n"
 }
 
-fn roster_summary(roster: Roster, batch: Batch, missing: [Missing]) -> Text {
-  unlisted = batch.sheets.count(sheet => roster.find(sheet.pupil) is none)
+fn roster_summary(roster: Roster, missing: [Missing], tables: Tables) -> Text {
   "Roster: {roster.pupils.size} listed, {missing.size} with no scored sheet. "
-    + "Sheets not on it: {unlisted}.\n"
+    + "Sheets not on it: {tables.unlisted.size}.\n"
 }
 
 fn not_scored(contest: Contest, rejected: [Rejected]) -> Text {
+  if rejected.is_empty() { return "" }
+
   var text = "NOT SCORED\n"
   for each in rejected {
     text.add(safe_line("Line {each.line}: {each.text.replace("\t", " ")}"))
@@ -76,6 +131,8 @@ fn not_scored(contest: Contest, rejected: [Rejected]) -> Text {
 
 fn no_scored_sheet(roster: Roster, missing: [Missing]) -> Text {
   proved require every each in missing { each.pupil.group < roster.groups.size }
+
+  if missing.is_empty() { return "" }
 
   var text = "NO SCORED SHEET\n"
   for each in missing {
@@ -91,104 +148,44 @@ fn no_scored_sheet(roster: Roster, missing: [Missing]) -> Text {
 // The input may hold characters that a terminal would act on.
 fn safe_line(line: Str) -> Text { printf.replace_control_chars(line) + "\n" }
 
-// A pupil number, a booklet code or a name that's longer than its limit doesn't widen its column,
-// since every other row would be padded to match.
-const max_aligned_chars = 30
-const max_aligned_name_chars = 60
+fn results(outcomes: [Outcome]) -> Text {
+  if outcomes.is_empty() { return "" }
 
-// `flags` has the reasons to check each sheet in `ranked`.
-fn results(contest: Contest, ranked: [Standing], flags: [List<Text>]) -> Text {
-  require flags.size == ranked.size
-  proved require are_scored(contest, ranked)
-
-  rows = List.filled_by(ranked.size, at => {
-    scored = ranked[at].scored
-    result_row(contest, scored, flags[at], ["{ranked[at].place}", scored.sheet.pupil])
+  rows = outcomes.map(outcome => ResultRow {
+    leading: ["{outcome.place}", outcome.sheet.pupil],
+    outcome,
   })
 
   "RESULTS\n" + result_table(["Place", "Pupil"], [:right, :right], rows)
 }
 
-// Returns a section for each table that has a sheet.
-fn results_by_group(
-  contest: Contest,
-  roster: Roster,
-  ranked: [Standing],
-  flags: [List<Text>],
-) -> List<Text> {
-  require flags.size == ranked.size
-  proved require are_scored(contest, ranked)
-  proved require standings.is_in_listing_order(ranked.map(standing => standing.scored))
+fn group_results(group: Str, entries: [Entry], outcomes: [Outcome]) -> Text {
+  proved require every entry in entries { entry.at < outcomes.size }
 
-  tables = groups.divide(roster, ranked)
-  var sections = List<Text>()
-  for group, entries in tables.by_group {
-    if entries.is_empty() { continue }
-    var rows = List<ResultRow>()
-    for entry in entries {
-      rows.push(named_row(contest, roster, ranked[entry.at], flags[entry.at], "{entry.place}"))
-    }
-
-    sections.push(named_table("group {roster.groups[group]}", rows))
-  }
-
-  if not tables.unlisted.is_empty() {
-    var rows = List<ResultRow>()
-    for at in tables.unlisted {
-      rows.push(named_row(contest, roster, ranked[at], flags[at], "-"))
-    }
-
-    sections.push(named_table("not on the roster", rows))
-  }
-
-  sections
+  rows = entries.map(entry => named_row("{entry.place}", outcomes[entry.at]))
+  named_table("group {group}", rows)
 }
 
-fn named_row(
-  contest: Contest,
-  roster: Roster,
-  standing: Standing,
-  reasons: [Text],
-  place: Str,
-) -> ResultRow {
-  proved require standings.is_scored_as_marked(contest, standing.scored)
+fn unlisted_results(positions: [Size], outcomes: [Outcome]) -> Text {
+  proved require every at in positions { at < outcomes.size }
 
-  number = standing.scored.sheet.pupil
-  name: Str = roster.find(number)?.name else "-"
-  var row = result_row(contest, standing.scored, reasons, [place, "{standing.place}", number, name])
-  if name.char_count() > max_aligned_name_chars { row.is_overlong = true }
-  row
+  named_table("not on the roster", positions.map(at => named_row("-", outcomes[at])))
+}
+
+fn named_row(take place: Text, outcome: Outcome) -> ResultRow {
+  name = outcome.name else "-"
+  ResultRow { leading: [place, "{outcome.place}", outcome.sheet.pupil, name], outcome }
 }
 
 fn named_table(heading: Str, take rows: List<ResultRow>) -> Text {
+  if rows.is_empty() { return "" }
+
   safe_line("RESULTS, {heading}")
     + result_table(["Place", "Overall", "Pupil", "Name"], [:right, :right, :right, :left], rows)
 }
 
-data ResultRow { cells: List<Text>, is_overlong: Bool }
-
 // `leading` has the cells that come before the booklet.
-fn result_row(
-  contest: Contest,
-  scored: Scored,
-  reasons: [Text],
-  take leading: List<Text>,
-) -> ResultRow {
-  proved require standings.is_scored_as_marked(contest, scored)
-
-  code = contest.booklets[scored.sheet.booklet].code
-  leading.append([
-    code,
-    "{scored.score}",
-    "{scoring.count_right(contest.questions, scored.answers)}",
-    "{scored.answers.count(answer => answer is :blank)}",
-    "{scored.answers.count(answer => answer is :double)}",
-    marks.marks_text(scored.answers),
-    if reasons.is_empty() { "" } else { "check" },
-  ])
-  is_overlong = max(scored.sheet.pupil.char_count(), code.char_count()) > max_aligned_chars
-  ResultRow { cells: leading, is_overlong }
-}
+data ResultRow { leading: List<Text>, outcome: read Outcome }
 
 // `titles` and `alignments` are for the columns that come before the booklet.
 fn result_table(titles: List<Text>, alignments: List<Align>, take body: List<ResultRow>) -> Text {
@@ -199,11 +196,13 @@ fn result_table(titles: List<Text>, alignments: List<Align>, take body: List<Res
   // An overlong row is laid out by itself, while an empty one keeps its position in the table.
   var overlong = Map<Int, Text>()
   for row in take body {
-    if row.is_overlong {
-      overlong[rows.size] = unicode.format_table([row.cells], [])
+    var cells = take row.leading
+    cells.append(score_cells(row.outcome))
+    if is_overlong(row.outcome) {
+      overlong[rows.size] = unicode.format_table([cells], [])
       rows.push([])
     } else {
-      rows.push(row.cells)
+      rows.push(cells)
     }
   }
 
@@ -211,6 +210,28 @@ fn result_table(titles: List<Text>, alignments: List<Align>, take body: List<Res
   var text = ""
   for at, line in aligned.lines() { text.add(overlong.get(at) else "{line}\n") }
   text
+}
+
+fn score_cells(outcome: Outcome) -> List<Text> {
+  [
+    outcome.code,
+    "{outcome.score}",
+    "{outcome.right}",
+    "{outcome.answers.count(answer => answer is :blank)}",
+    "{outcome.answers.count(answer => answer is :double)}",
+    marks.marks_text(outcome.answers),
+    if outcome.flags.is_empty() { "" } else { "check" },
+  ]
+}
+
+const max_aligned_chars = 30
+const max_aligned_name_chars = 60
+
+// True if the row mustn't widen its columns, since every other row would be padded to match.
+fn is_overlong(outcome: Outcome) -> Bool {
+  outcome.sheet.pupil.char_count() > max_aligned_chars
+    or outcome.code.char_count() > max_aligned_chars
+    or (outcome.name is some(name) and name.char_count() > max_aligned_name_chars)
 }
 
 fn wrong_answers(contest: Contest, ranked: [Standing]) -> Text {
@@ -239,11 +260,6 @@ fn wrong_answers(contest: Contest, ranked: [Standing]) -> Text {
 
   "POPULAR WRONG ANSWERS, in the master lettering\n"
     + unicode.format_table(rows, [:right, :left, :right, :right, :right])
-}
-
-fn roster_flags(roster: Roster?, sheet: Sheet) -> List<Text> {
-  is_unlisted = roster is some(listed) and listed.find(sheet.pupil) is none
-  if is_unlisted { ["Wrong pupil number? It isn't on the roster."] } else { [] }
 }
 
 // `lines` has every line with this sheet's pupil number, including its own.
@@ -286,36 +302,23 @@ fn row_range(first: Int, last: Int) -> Text {
   if first == last { "row {first}" } else { "rows {first} to {last}" }
 }
 
-fn sheets_to_check(
-  contest: Contest,
-  roster: Roster?,
-  ranked: [Standing],
-  flags: [List<Text>],
-  min_gain: MinGain,
-) -> Text {
-  require flags.size == ranked.size
-  proved require are_scored(contest, ranked)
-
+fn sheets_to_check(outcomes: [Outcome], min_gain: MinGain) -> Text {
   var text = "SHEETS TO CHECK\n"
   text.add("A mix-up is flagged if undoing it gets at least {min_gain} more right. ")
   text.add("No score was changed.\n")
-  if flags.all(reasons => reasons.is_empty()) { return text + "None.\n" }
+  if outcomes.all(outcome => outcome.flags.is_empty()) { return text + "None.\n" }
 
-  for at, standing in ranked {
-    if flags[at].is_empty() { continue }
-    text.add(safe_line(introduce(contest, roster, standing.scored)))
-    for reason in flags[at] { text.add(safe_line("  {reason}")) }
+  for outcome in outcomes {
+    if outcome.flags.is_empty() { continue }
+    text.add(safe_line(introduce(outcome)))
+    for flag in outcome.flags { text.add(safe_line("  {flag}")) }
   }
 
   text
 }
 
-fn introduce(contest: Contest, roster: Roster?, scored: Scored) -> Text {
-  proved require standings.is_scored_as_marked(contest, scored)
-
-  sheet = scored.sheet
-  right = scoring.count_right(contest.questions, scored.answers)
-  name = if roster?.find(sheet.pupil) is some(pupil) { " {pupil.name}" } else { "" }
-  "Pupil {sheet.pupil}{name} (line {sheet.line}, booklet {contest.booklets[sheet.booklet].code}) "
-    + "has {right} right and scores {scored.score}."
+fn introduce(outcome: Outcome) -> Text {
+  name = if outcome.name is some(listed) { " {listed}" } else { "" }
+  "Pupil {outcome.sheet.pupil}{name} (line {outcome.sheet.line}, booklet {outcome.code}) "
+    + "has {outcome.right} right and scores {outcome.score}."
 }

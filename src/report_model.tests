@@ -1,22 +1,21 @@
 // Works out a whole report by hand, for main.tests to compare with. It calls none of the program's
 // code. It ignores how columns are padded, which the fixed reports cover.
 import random
-import ./model { Model, codes, letters, mark_by_hand, move_by_hand }
+import ./model { Contest, Marking, Sheet, as_marked, letter, letters, place_among }
 
-// `pupil` is `number` as it was typed. `answers` is in capitals, with . for a blank.
-data Paper { line: Int, number: Int, pupil: Text, booklet: Size, answers: Text }
+// A line that can't be scored.
+data Rejected { line: Int, text: Text, reason: Text }
 
-// `refused` has each line that can't be scored, with its number and the reason.
-pub data Batch { file: Text, papers: List<Paper>, refused: List<(Int, Text, Text)> }
+pub data Batch { file: Text, sheets: List<Sheet>, rejected: List<Rejected> }
 
 // Empty and spoiled lines are mixed in, so a sheet's line, position and place all differ.
-pub fn draw_batch(edit rng: random.Rng, contest: Model, is_scanned: Bool = false) -> Batch {
-  var batch = Batch { file: "", papers: [], refused: [] }
+pub fn draw_batch(edit rng: random.Rng, contest: Contest, is_scanned: Bool = false) -> Batch {
+  var batch = Batch { file: "", sheets: [], rejected: [] }
   for line in 1..=rng.below(14) {
     number = rng.below(13)
     pupil = "0".repeat(rng.below(3)) + "{number}"
-    booklet = rng.below(3)
-    used = if rng.chance(0.7) { booklet } else { rng.below(3) }
+    booklet = model.pick_booklet(edit rng, contest)
+    used = if rng.chance(0.7) { booklet } else { model.pick_booklet(edit rng, contest) }
     answers = model.draw_answers(edit rng, contest, used)
     match rng.below(10) {
       0 => batch.file.add(" \t\n")
@@ -28,15 +27,15 @@ pub fn draw_batch(edit rng: random.Rng, contest: Model, is_scanned: Bool = false
           answers
         }
 
-        (text, reason) = spoil(edit rng, contest, pupil, codes[booklet], written)
+        (text, reason) = spoil(edit rng, contest, pupil, booklet.code, written)
         batch.file.add("{text}\n")
-        batch.refused.push((line, text, reason))
+        batch.rejected.push(Rejected { line, text, reason })
       }
       else => {
         (code, extra) = if is_scanned {
-          with_gap(edit rng, codes[booklet])
+          with_gap(edit rng, booklet.code)
         } else {
-          ("{codes[booklet]}\t", 0)
+          ("{booklet.code}\t", 0)
         }
 
         written: Text = if is_scanned { with_spaces(edit rng, answers) } else { answers }
@@ -47,9 +46,13 @@ pub fn draw_batch(edit rng: random.Rng, contest: Model, is_scanned: Bool = false
         // With a space after the last mark, the extra spaces of a wide gap are rows too.
         if extra > 0 and written.ends_with(" ") and not written.is_blank() {
           reason = "expected {counted(answers.size, "answer")}, but found {answers.size + extra}"
-          batch.refused.push((line, text, "{reason}, counting the spaces at the end"))
+          batch.rejected.push(Rejected {
+            line,
+            text,
+            reason: "{reason}, counting the spaces at the end",
+          })
         } else {
-          batch.papers.push(Paper { line, number, pupil, booklet, answers })
+          batch.sheets.push(Sheet { line, number, pupil, booklet, answers })
         }
       }
     }
@@ -79,7 +82,7 @@ fn with_gap(edit rng: random.Rng, code: Str) -> (Text, Int) {
 // Returns a line that can't be scored, and the reason.
 fn spoil(
   edit rng: random.Rng,
-  contest: Model,
+  contest: Contest,
   pupil: Str,
   code: Str,
   answers: Str,
@@ -105,49 +108,41 @@ fn spoil(
   }
 }
 
-fn letter(at: Size) -> Str { letters[at..at + 1] }
-
 fn counted(count: Int, noun: Str) -> Text { "{count} {noun}{if count == 1 { "" } else { "s" }}" }
 
 // `written` is `number` as the roster has it, and `group` is as it was first written.
-data Child { number: Int, written: Text, group: Text, name: Text }
+data Pupil { number: Int, written: Text, group: Text, name: Text }
 
-pub data Register { file: Text, children: List<Child> }
+pub data Roster { file: Text, pupils: List<Pupil> }
 
 // Lists none, some or all of the numbers that a drawn batch may have, in any order.
-pub fn draw_register(edit rng: random.Rng) -> Register {
+pub fn draw_roster(edit rng: random.Rng) -> Roster {
   groups: List<Text> = ["Juniors", "JUNIORS", "juniors", "5", "b", "B", "Élèves", "élèves"]
   words: List<Text> = ["Anna", "Lee", "Иван", "李", "#", "7"]
-  var register = Register { file: "", children: [] }, numbers = List.filled_by(13, at => at)
+  var roster = Roster { file: "", pupils: [] }, numbers = List.filled_by(13, at => at)
   rng.shuffle(edit numbers)
   for number in numbers[..rng.below(14)] {
     written = "0".repeat(rng.below(3)) + "{number}"
     typed = groups[rng.below(groups.size)]
     var name = List.filled_by(1 + rng.below(3), _ => words[rng.below(words.size)])
     if name is ["7", _, _] { name[0] = "7th" }  // It would be refused as a second pupil.
-    if rng.chance(0.1) { register.file.add(" \t\n") }
-    register.file.add("{written}\t{typed} {name.join(" \t")}\n")
+    if rng.chance(0.1) { roster.file.add(" \t\n") }
+    roster.file.add("{written}\t{typed} {name.join(" \t")}\n")
 
-    earlier = register.children.first_where(child => child.group.equals_no_case_ascii(typed))
+    earlier = roster.pupils.first_where(pupil => pupil.group.equals_no_case_ascii(typed))
     group: Text = earlier?.group else typed
-    register.children.push(Child { number, written, group, name: name.join(" ") })
+    roster.pupils.push(Pupil { number, written, group, name: name.join(" ") })
   }
 
-  register
+  roster
 }
 
 // The ways that one line of the report may read. There's only one, unless shifts tie.
 type Readings = List<Text>
 
-pub fn expect_report(
-  report: Str,
-  contest: Model,
-  batch: Batch,
-  register: Register?,
-  min_gain: Int?,
-) {
+pub fn expect_report(report: Str, contest: Contest, batch: Batch, roster: Roster?, min_gain: Int?) {
   printed = report.lines().map(line => squeezed(line))
-  expected = report_by_hand(contest, batch, register, min_gain else default_gain(contest))
+  expected = report_by_hand(contest, batch, roster, min_gain else default_gain(contest))
   for at, readings in expected {
     allowed = readings.map(line => squeezed(line))
     line = printed.get(at) else "(the end)"
@@ -160,8 +155,8 @@ pub fn expect_report(
 fn squeezed(line: Str) -> Text { line.words().list().join(" ") }
 
 // These are README.md's figures, as far as the 12 questions that a drawn contest may have.
-fn default_gain(contest: Model) -> Int {
-  match contest.master.count(((accepted, _)) => accepted != "") {
+fn default_gain(contest: Contest) -> Int {
+  match contest.questions.count(key => key.accepted != "") {
     0..=6 => 3
     7..=10 => 4
     else => 5
@@ -169,62 +164,62 @@ fn default_gain(contest: Model) -> Int {
 }
 
 fn report_by_hand(
-  contest: Model,
+  contest: Contest,
   batch: Batch,
-  register: Register?,
+  roster: Roster?,
   min_gain: Int,
 ) -> List<Readings> {
-  withdrawn = contest.master.count(((accepted, _)) => accepted == "")
-  full_marks = contest.master.sum(((accepted, points)) => if accepted == "" { 0 } else { points })
+  withdrawn = contest.questions.count(key => key.accepted == "")
+  full_marks = contest.questions.sum(key => if key.accepted == "" { 0 } else { key.points })
   var lines: List<Text> = [
-    "{counted(batch.papers.size, "sheet")} scored, {batch.refused.size} not scored. "
-      + "{counted(contest.master.size, "question")}, {withdrawn} withdrawn. Full marks: {full_marks}.",
+    "{counted(batch.sheets.size, "sheet")} scored, {batch.rejected.size} not scored. "
+      + "{counted(contest.questions.size, "question")}, {withdrawn} withdrawn. Full marks: {full_marks}.",
   ]
-  if register is some(known) { lines.push(roster_line(known, batch.papers)) }
-  if not batch.refused.is_empty() { lines.append(["", "NOT SCORED"]) }
-  for (line, text, reason) in batch.refused { lines.append(["Line {line}: {text}", reason]) }
-  if register is some(known) { lines.append(missing_lines(known, batch)) }
-  if batch.papers.is_empty() { return lines.map(line => only(line)) }
+  if roster is some(known) { lines.push(roster_line(known, batch.sheets)) }
+  if not batch.rejected.is_empty() { lines.append(["", "NOT SCORED"]) }
+  for each in batch.rejected { lines.append(["Line {each.line}: {each.text}", each.reason]) }
+  if roster is some(known) { lines.append(missing_lines(known, batch)) }
+  if batch.sheets.is_empty() { return lines.map(line => only(line)) }
 
-  ranked = batch.papers.sorted_by(paper => (-marked(contest, paper).1, paper.number, paper.line))
+  ranked = batch.sheets.sorted_by(sheet => (-as_marked(sheet).score, sheet.number, sheet.line))
   var to_check = List<Readings>(), rests = List<Text>()
-  for paper in ranked {
-    (right, score) = marked(contest, paper)
-    var flags = List<Readings>(), who = copy paper.pupil
-    if register is some(known) {
-      match child_for(known, paper) {
-        some(child) => who.add(" {child.name}")
+  for sheet in ranked {
+    Marking { right, score } = as_marked(sheet)
+    var flags = List<Readings>(), who = copy sheet.pupil
+    if roster is some(known) {
+      match pupil_for(known, sheet) {
+        some(pupil) => who.add(" {pupil.name}")
         none => flags.push(only("Wrong pupil number? It isn't on the roster."))
       }
     }
 
-    flags.append(repeat_flags(batch.papers, paper) + mixup_flags(contest, paper, min_gain))
-    code = codes[paper.booklet]
+    flags.append(repeat_flags(batch.sheets, sheet) + mixup_flags(contest, sheet, min_gain))
+    code = sheet.booklet.code
     rests.push(
-      "{code} {score} {right} {paper.answers.count(".")} "
-        + "{paper.answers.count("*")} {in_master_order(contest, paper).join("")} "
+      "{code} {score} {right} {sheet.answers.count(".")} "
+        + "{sheet.answers.count("*")} {in_master_order(sheet).join("")} "
         + if flags.is_empty() { "" } else { "check" }
     )
 
     if flags.is_empty() { continue }
     to_check.push(
-      only("Pupil {who} (line {paper.line}, booklet {code}) has {right} right and scores {score}.")
+      only("Pupil {who} (line {sheet.line}, booklet {code}) has {right} right and scores {score}.")
     )
     to_check.append(flags)
   }
 
-  if register is some(known) {
+  if roster is some(known) {
     lines.append(group_tables(contest, known, ranked, rests))
   } else {
     lines.append(["", "RESULTS", "Place Pupil {last_titles}"])
-    for at, paper in ranked {
-      lines.push("{place_among(contest, ranked, paper)} {paper.pupil} {rests[at]}")
+    for at, sheet in ranked {
+      lines.push("{place_among(ranked, sheet)} {sheet.pupil} {rests[at]}")
     }
   }
 
   lines.append(["", "POPULAR WRONG ANSWERS, in the master lettering"])
   lines.push("Question Key Right Blank Double Wrong (pupils)")
-  for at in 0..contest.master.size { lines.push(question_line(contest, batch.papers, at)) }
+  for at in 0..contest.questions.size { lines.push(question_line(contest, batch.sheets, at)) }
 
   lines.append(["", "SHEETS TO CHECK"])
   lines.push(
@@ -236,48 +231,44 @@ fn report_by_hand(
 
 const last_titles: Str = "Booklet Score Right Blank Double In master order"
 
-fn place_among(contest: Model, papers: [Paper], paper: Paper) -> Int {
-  1 + papers.count(other => marked(contest, other).1 > marked(contest, paper).1)
+fn pupil_for(roster: Roster, sheet: Sheet) -> Pupil? {
+  roster.pupils.first_where(pupil => pupil.number == sheet.number)
 }
 
-fn child_for(register: Register, paper: Paper) -> Child? {
-  register.children.first_where(child => child.number == paper.number)
+fn absent(roster: Roster, sheets: [Sheet]) -> List<Pupil> {
+  roster.pupils.filter(pupil => sheets.all(sheet => sheet.number != pupil.number))
 }
 
-fn absent(register: Register, papers: [Paper]) -> List<Child> {
-  register.children.filter(child => papers.all(paper => paper.number != child.number))
+fn roster_line(roster: Roster, sheets: [Sheet]) -> Text {
+  "Roster: {roster.pupils.size} listed, {absent(roster, sheets).size} with no scored sheet. "
+    + "Sheets not on it: {sheets.count(sheet => pupil_for(roster, sheet) is none)}."
 }
 
-fn roster_line(register: Register, papers: [Paper]) -> Text {
-  "Roster: {register.children.size} listed, {absent(register, papers).size} with no scored sheet. "
-    + "Sheets not on it: {papers.count(paper => child_for(register, paper) is none)}."
-}
-
-fn missing_lines(register: Register, batch: Batch) -> List<Text> {
+fn missing_lines(roster: Roster, batch: Batch) -> List<Text> {
   var lines = List<Text>()
-  for child in absent(register, batch.papers) {
+  for pupil in absent(roster, batch.sheets) {
     if lines.is_empty() { lines.append(["", "NO SCORED SHEET"]) }
-    own = batch.refused.filter(((_, text, _)) => text.cut(' ').0.to_int() == child.number)
-    why = if own.is_empty() { "no sheet" } else { "line {own[0].0} wasn't scored" }
-    lines.push("Pupil {child.written} {child.name} (group {child.group}): {why}.")
+    own = batch.rejected.filter(each => each.text.split(' ').first()?.to_int() == pupil.number)
+    why = if own.is_empty() { "no sheet" } else { "line {own[0].line} wasn't scored" }
+    lines.push("Pupil {pupil.written} {pupil.name} (group {pupil.group}): {why}.")
   }
 
   lines
 }
 
-// `rests` has each paper's row, from the booklet on.
-fn group_tables(contest: Model, register: Register, ranked: [Paper], rests: [Text]) -> List<Text> {
+// `rests` has each sheet's row, from the booklet on.
+fn group_tables(contest: Contest, roster: Roster, ranked: [Sheet], rests: [Text]) -> List<Text> {
   var headings = List<Text>(), lines = List<Text>()
-  for child in register.children { headings.push_unique(heading_for(child)) }
+  for pupil in roster.pupils { headings.push_unique(heading_for(pupil)) }
   for heading in headings + [heading_for(none)] {
-    members = ranked.filter(paper => heading_for(child_for(register, paper)) == heading)
+    members = ranked.filter(sheet => heading_for(pupil_for(roster, sheet)) == heading)
     if members.is_empty() { continue }
     lines.append(["", heading, "Place Overall Pupil Name {last_titles}"])
-    for at, paper in ranked {
-      if not members.has(paper) { continue }
-      shared = "{place_among(contest, ranked, paper)} {paper.pupil}"
-      lines.push(match child_for(register, paper) {
-        some(child) => "{place_among(contest, members, paper)} {shared} {child.name} {rests[at]}"
+    for at, sheet in ranked {
+      if not members.has(sheet) { continue }
+      shared = "{place_among(ranked, sheet)} {sheet.pupil}"
+      lines.push(match pupil_for(roster, sheet) {
+        some(pupil) => "{place_among(members, sheet)} {shared} {pupil.name} {rests[at]}"
         none => "- {shared} - {rests[at]}"
       })
     }
@@ -286,35 +277,33 @@ fn group_tables(contest: Model, register: Register, ranked: [Paper], rests: [Tex
   lines
 }
 
-fn heading_for(child: Child?) -> Text {
-  if child is some(listed) { "RESULTS, group {listed.group}" } else { "RESULTS, not on the roster" }
+fn heading_for(pupil: Pupil?) -> Text {
+  if pupil is some(listed) { "RESULTS, group {listed.group}" } else { "RESULTS, not on the roster" }
 }
 
 fn only(line: Str) -> Readings { [line] }
 
-// Returns how many are right, and the score.
-fn marked(contest: Model, paper: Paper) -> (Int, Int) {
-  mark_by_hand(contest.keys[paper.booklet], paper.answers)
-}
-
-fn in_master_order(contest: Model, paper: Paper) -> List<Text> {
-  var answers = List<Text>.filled(contest.master.size, "")
-  for row, (question, order) in contest.rows[paper.booklet] {
-    mark = paper.answers[row..row + 1]
-    answers[question] = if letters.find_bytes(mark) is some(at) { order[at..at + 1] } else { mark }
+fn in_master_order(sheet: Sheet) -> List<Text> {
+  var answers = List<Text>.filled(sheet.answers.size, "")
+  for at, row in sheet.booklet.rows {
+    mark = sheet.answers[at..at + 1]
+    answers[row.question] = match letters.find_bytes(mark) {
+      some(printed) => row.order[printed..printed + 1]
+      none => mark
+    }
   }
 
   answers
 }
 
-fn question_line(contest: Model, papers: [Paper], at: Size) -> Text {
-  accepted = contest.master[at].0
+fn question_line(contest: Contest, sheets: [Sheet], at: Size) -> Text {
+  accepted = contest.questions[at].accepted
   if accepted == "" { return "{at + 1} withdrawn" }
 
-  given = papers.map(paper => in_master_order(contest, paper)[at]).join("")
+  given = sheets.map(sheet => in_master_order(sheet)[at]).join("")
   right = accepted.char_list().sum(choice => given.count("{choice}"))
   var wrong = List<Text>(), note = ""
-  for pupils in reverse 1..papers.size + 1 {
+  for pupils in reverse 1..sheets.size + 1 {
     for choice in letters.chars {
       if given.count("{choice}") != pupils or accepted.contains("{choice}") { continue }
       wrong.push("{choice} ({pupils})")
@@ -326,8 +315,8 @@ fn question_line(contest: Model, papers: [Paper], at: Size) -> Text {
   "{at + 1} {key} {right} {given.count(".")} {given.count("*")} {wrong.join(", ")} {note}"
 }
 
-fn repeat_flags(papers: [Paper], paper: Paper) -> List<Readings> {
-  match papers.filter(other => other.number == paper.number and other.line != paper.line) {
+fn repeat_flags(sheets: [Sheet], sheet: Sheet) -> List<Readings> {
+  match sheets.filter(other => other.number == sheet.number and other.line != sheet.line) {
     [] => []
     [other] => [only("Wrong pupil number? It's also on line {other.line}.")]
     others => [
@@ -336,42 +325,56 @@ fn repeat_flags(papers: [Paper], paper: Paper) -> List<Readings> {
   }
 }
 
-fn mixup_flags(contest: Model, paper: Paper, min_gain: Int) -> List<Readings> {
-  var fits = List<(Int, Readings)>()
-  for booklet, key in contest.keys {
-    (right, score) = mark_by_hand(key, paper.answers)
-    fits.push((right, only("Wrong booklet code? Under {codes[booklet]} {outcome(right, score)}")))
+// Another way to read a sheet, with how many it gets right.
+data Mixup { right: Int, flag: Readings }
+
+fn mixup_flags(contest: Contest, sheet: Sheet, min_gain: Int) -> List<Readings> {
+  var mixups = List<Mixup>()
+  for booklet in contest.booklets {
+    marking = model.mark_by_hand(booklet, sheet.answers)
+    flag = only("Wrong booklet code? Under {booklet.code} {would_have(marking)}")
+    mixups.push(Mixup { right: marking.right, flag })
   }
 
-  fits.push(best_shifts(contest.keys[paper.booklet], paper.answers))
-  fits.retain(fit => fit.0 >= marked(contest, paper).0 + min_gain)
-  fits.sorted_by(fit => -fit.0).map(fit => fit.1)
+  mixups.push(best_shift(sheet))
+  mixups.retain(mixup => mixup.right >= as_marked(sheet).right + min_gain)
+  mixups.sorted_by(mixup => -mixup.right).map(mixup => mixup.flag)
 }
 
-fn outcome(right: Int, score: Int) -> Text { "it would have {right} right and score {score}." }
+fn would_have(marking: Marking) -> Text {
+  "it would have {marking.right} right and score {marking.score}."
+}
 
-// Tries every shift. Returns the most that are right, and the flag for each of the best.
-fn best_shifts(key: [(Text, Int)], answers: Str) -> (Int, Readings) {
-  var best = (0, false), readings = List<Text>()
-  for dropped in 1..=key.size {
-    for vacated in 1..=key.size {
-      (right, score) = mark_by_hand(key, move_by_hand(answers, dropped - 1, vacated - 1))
-      merit = (right, answers[dropped - 1] == '.')
-      if merit < best { continue }
-      if merit > best { readings.clear() }
-      best = merit
-      readings.push(
-        if dropped < vacated {
-          "Skipped row {dropped}? With {rows(dropped + 1, vacated)} moved up one {outcome(right, score)}"
-        } else {
-          "Forgot a blank in row {vacated}? With {rows(vacated, dropped - 1)} moved down one "
-            + outcome(right, score)
-        }
-      )
+// These rows are counted from 1, as on the sheet.
+data Shift { dropped: Int, vacated: Int, marking: Marking }
+
+// Tries every shift. The flag may name any that gets the most right, but one that drops a blank row
+// is preferred.
+fn best_shift(sheet: Sheet) -> Mixup {
+  var shifts = List<Shift>(), right = 0
+  for dropped in 1..=sheet.answers.size {
+    for vacated in 1..=sheet.answers.size {
+      marking = model.as_shifted(sheet, dropped - 1, vacated - 1)
+      shifts.push(Shift { dropped, vacated, marking })
+      right = max(right, marking.right)
     }
   }
 
-  (best.0, readings)
+  best = shifts.filter(shift => shift.marking.right == right)
+  at_a_blank = best.filter(shift => sheet.answers[shift.dropped - 1] == '.')
+  preferred = if at_a_blank.is_empty() { best } else { at_a_blank }
+  Mixup { right, flag: preferred.map(shift => shift_flag(shift)) }
+}
+
+fn shift_flag(shift: Shift) -> Text {
+  Shift { dropped, vacated, marking } = shift
+  guess = if dropped < vacated {
+    "Skipped row {dropped}? With {rows(dropped + 1, vacated)} moved up one"
+  } else {
+    "Forgot a blank in row {vacated}? With {rows(vacated, dropped - 1)} moved down one"
+  }
+
+  "{guess} {would_have(marking)}"
 }
 
 fn rows(first: Int, last: Int) -> Text {

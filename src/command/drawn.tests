@@ -15,9 +15,9 @@ fn check_drawn_contest(
   is_scanned: Bool = false,
 ) -> Text {
   var rng = random.new(seed)
-  contest = model.draw_model(edit rng)
+  contest = model.draw_contest(edit rng)
   batch = report_model.draw_batch(edit rng, contest, is_scanned)
-  roster = if has_roster { report_model.draw_register(edit rng) } else { none }
+  roster = if has_roster { report_model.draw_roster(edit rng) } else { none }
   roster_file = roster.map(drawn => saved_in_parts(edit rng, drawn.file))
   var options: Text = if min_gain is some(gain) { "--min-gain {gain}" } else { "" }
   if is_scanned { options.add(" --space-blanks") }
@@ -25,9 +25,9 @@ fn check_drawn_contest(
   result = run_scorer(batch.file, contest.file, roster_file?.bytes, options)
 
   report_model.expect_report(result.stdout, contest, batch, roster, min_gain)
-  expect (result.exit_code, result.stderr) == match batch.refused.size {
+  expect (result.exit_code, result.stderr) == match batch.rejected.size {
     0 => (0, "")
-    else => (1, "scorer: lines that couldn't be scored: {batch.refused.size}\n")
+    else => (1, "scorer: lines that couldn't be scored: {batch.rejected.size}\n")
   }
 
   result.stdout
@@ -103,7 +103,7 @@ fn saved_in_parts(edit rng: random.Rng, text: Str) -> Text {
 
 test "how the files were saved and joined makes no difference" (seed: Int) {
   var rng = random.new(seed)
-  contest = model.draw_model(edit rng)
+  contest = model.draw_contest(edit rng)
   batch = report_model.draw_batch(edit rng, contest)
   expected = run_scorer(batch.file, contest.file)
   expect run_scorer(batch.file, saved_in_parts(edit rng, contest.file)) == expected
@@ -114,7 +114,7 @@ test "how the files were saved and joined makes no difference" (seed: Int) {
 // the report, with each such run of nines cut to one character.
 fn report_with_long_words(seed: Int, size: Size) -> Text {
   var rng = random.new(seed), input = ""
-  contest = model.draw_model(edit rng)
+  contest = model.draw_contest(edit rng)
   batch = report_model.draw_batch(edit rng, contest)
   nines = "9".repeat(size)
   for line in batch.file.lines() {

@@ -27,6 +27,10 @@ pub const letters: Str = "ABCDEFGHIJKLMNOPQRSTUVWXYZ"
 
 pub fn letter(at: Size) -> Str { letters[at..at + 1] }
 
+pub fn counted(count: Int, noun: Str) -> Text {
+  "{count} {noun}{if count == 1 { "" } else { "s" }}"
+}
+
 pub fn mark_by_hand(booklet: Booklet, answers: Str) -> Marking {
   var right = 0, score = 0
   for at, row in booklet.rows {

@@ -1,141 +1,7 @@
-// Works out a whole report by hand, for main.tests to compare with. It calls none of the program's
-// code. It ignores how columns are padded, which the fixed reports cover.
-import random
-import ./model { Contest, Marking, Sheet, as_marked, letter, letters, place_among }
-
-// A line that can't be scored.
-data Rejected { line: Int, text: Text, reason: Text }
-
-pub data Batch { file: Text, sheets: List<Sheet>, rejected: List<Rejected> }
-
-// Empty and spoiled lines are mixed in, so a sheet's line, position and place all differ.
-pub fn draw_batch(edit rng: random.Rng, contest: Contest, is_scanned: Bool = false) -> Batch {
-  var batch = Batch { file: "", sheets: [], rejected: [] }
-  for line in 1..=rng.below(14) {
-    number = rng.below(13)
-    pupil = "0".repeat(rng.below(3)) + "{number}"
-    booklet = model.pick_booklet(edit rng, contest)
-    used = if rng.chance(0.7) { booklet } else { model.pick_booklet(edit rng, contest) }
-    answers = model.draw_answers(edit rng, contest, used)
-    match rng.below(10) {
-      0 => batch.file.add(" \t\n")
-      1 => {
-        // A line that doesn't fit is counted from its first mark, so that row keeps its dot.
-        written = if is_scanned {
-          answers[..1] + with_spaces(edit rng, answers[1..])
-        } else {
-          answers
-        }
-
-        (text, reason) = spoil(edit rng, contest, pupil, booklet.code, written)
-        batch.file.add("{text}\n")
-        batch.rejected.push(Rejected { line, text, reason })
-      }
-      else => {
-        (code, extra) = if is_scanned {
-          with_gap(edit rng, booklet.code)
-        } else {
-          ("{booklet.code}\t", 0)
-        }
-
-        written: Text = if is_scanned { with_spaces(edit rng, answers) } else { answers }
-        var text = "{pupil} {code}{written}"
-        if rng.chance(0.3) { text = text.lower_ascii().replace(".", "-") }
-        batch.file.add("{text}\n")
-
-        // With a space after the last mark, the extra spaces of a wide gap are rows too.
-        if extra > 0 and written.ends_with(" ") and not written.is_blank() {
-          reason = "expected {counted(answers.size, "answer")}, but found {answers.size + extra}"
-          batch.rejected.push(Rejected {
-            line,
-            text,
-            reason: "{reason}, counting the spaces at the end",
-          })
-        } else {
-          batch.sheets.push(Sheet { line, number, pupil, booklet, answers })
-        }
-      }
-    }
-  }
-
-  batch
-}
-
-// Writes most of the blanks as spaces.
-fn with_spaces(edit rng: random.Rng, answers: Str) -> Text {
-  var written = ""
-  for mark in answers.chars {
-    written.push_char(if mark == '.' and rng.chance(0.8) { ' ' } else { mark })
-  }
-
-  written
-}
-
-// Lines the answers up by a tab, or by padding the code to at least the length of Red, the longest.
-// Also returns how many more spaces that has than the scanner would write.
-fn with_gap(edit rng: random.Rng, code: Str) -> (Text, Int) {
-  if rng.chance(0.3) { return ("{code}\t", 0) }
-  extra = rng.below(3)
-  (code.pad_end(3 + extra) + " ", extra)
-}
-
-// Returns a line that can't be scored, and the reason.
-fn spoil(
-  edit rng: random.Rng,
-  contest: Contest,
-  pupil: Str,
-  code: Str,
-  answers: Str,
-) -> (Text, Text) {
-  at = rng.below(answers.size)
-  symbol: Str = if contest.choices < 26 { letter(contest.choices) } else { "[" }
-  match rng.below(5) {
-    0 => (
-      if answers.has(' ') { "{pupil} {code} {answers}\tA" } else { "{pupil} {answers}" },
-      "expected a pupil number, a booklet code and the answers, with . for a blank",
-    )
-    1 => ("{pupil}x {code} {answers}", "the pupil number must be all digits")
-    2 => ("{pupil} {code}x {answers}", "the booklet must be one of Red, 0, k1")
-    3 => (
-      "{pupil} {code} {answers}.",
-      "expected {counted(answers.size, "answer")}, but found {answers.size + 1}",
-    )
-    else => (
-      "{pupil} {code} {answers[..at]}{symbol}{answers[at + 1..]}",
-      "row {at + 1} has '{symbol}', but must have A to {letter(contest.choices - 1)}, "
-        + ". for a blank or * for a double mark",
-    )
-  }
-}
-
-fn counted(count: Int, noun: Str) -> Text { "{count} {noun}{if count == 1 { "" } else { "s" }}" }
-
-// `written` is `number` as the roster has it, and `group` is as it was first written.
-data Pupil { number: Int, written: Text, group: Text, name: Text }
-
-pub data Roster { file: Text, pupils: List<Pupil> }
-
-// Lists none, some or all of the numbers that a drawn batch may have, in any order.
-pub fn draw_roster(edit rng: random.Rng) -> Roster {
-  groups: List<Text> = ["Juniors", "JUNIORS", "juniors", "5", "b", "B", "Élèves", "élèves"]
-  words: List<Text> = ["Anna", "Lee", "Иван", "李", "#", "7"]
-  var roster = Roster { file: "", pupils: [] }, numbers = List.filled_by(13, at => at)
-  rng.shuffle(edit numbers)
-  for number in numbers[..rng.below(14)] {
-    written = "0".repeat(rng.below(3)) + "{number}"
-    typed = groups[rng.below(groups.size)]
-    var name = List.filled_by(1 + rng.below(3), _ => words[rng.below(words.size)])
-    if name is ["7", _, _] { name[0] = "7th" }  // It would be refused as a second pupil.
-    if rng.chance(0.1) { roster.file.add(" \t\n") }
-    roster.file.add("{written}\t{typed} {name.join(" \t")}\n")
-
-    earlier = roster.pupils.first_where(pupil => pupil.group.equals_no_case_ascii(typed))
-    group: Text = earlier?.group else typed
-    roster.pupils.push(Pupil { number, written, group, name: name.join(" ") })
-  }
-
-  roster
-}
+// Works out a whole report by hand, for command/drawn.tests to compare with. It calls none of the
+// program's code. It ignores how columns are padded, which the fixed reports cover.
+import ./drawn_files { Batch, Pupil, Roster }
+import ./model { Contest, Marking, Sheet, as_marked, counted, letters, place_among }
 
 // The ways that one line of the report may read. There's only one, unless shifts tie.
 type Readings = List<Text>

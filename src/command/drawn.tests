@@ -1,6 +1,7 @@
 // Runs the command on random contests, sheets and rosters.
 import random
 import server/scenarios
+import ../drawn_files
 import ../model { SmallGain }
 import ../report_model
 import ./running { run_scorer }
@@ -16,8 +17,8 @@ fn check_drawn_contest(
 ) -> Text {
   var rng = random.new(seed)
   contest = model.draw_contest(edit rng)
-  batch = report_model.draw_batch(edit rng, contest, is_scanned)
-  roster = if has_roster { report_model.draw_roster(edit rng) } else { none }
+  batch = drawn_files.draw_batch(edit rng, contest, is_scanned)
+  roster = if has_roster { drawn_files.draw_roster(edit rng) } else { none }
   roster_file = roster.map(drawn => saved_in_parts(edit rng, drawn.file))
   var options: Text = if min_gain is some(gain) { "--min-gain {gain}" } else { "" }
   if is_scanned { options.add(" --space-blanks") }
@@ -104,7 +105,7 @@ fn saved_in_parts(edit rng: random.Rng, text: Str) -> Text {
 test "how the files were saved and joined makes no difference" (seed: Int) {
   var rng = random.new(seed)
   contest = model.draw_contest(edit rng)
-  batch = report_model.draw_batch(edit rng, contest)
+  batch = drawn_files.draw_batch(edit rng, contest)
   expected = run_scorer(batch.file, contest.file)
   expect run_scorer(batch.file, saved_in_parts(edit rng, contest.file)) == expected
   expect run_scorer(saved_in_parts(edit rng, batch.file), contest.file) == expected
@@ -115,7 +116,7 @@ test "how the files were saved and joined makes no difference" (seed: Int) {
 fn report_with_long_words(seed: Int, size: Size) -> Text {
   var rng = random.new(seed), input = ""
   contest = model.draw_contest(edit rng)
-  batch = report_model.draw_batch(edit rng, contest)
+  batch = drawn_files.draw_batch(edit rng, contest)
   nines = "9".repeat(size)
   for line in batch.file.lines() {
     if rng.chance(0.3) { input.add(nines) }

@@ -6,6 +6,8 @@ import ./model { Contest, Marking, Sheet, as_marked, counted, letters, place_amo
 // The ways that one line of the report may read. There's only one, unless shifts tie.
 type Readings = List<Text>
 
+fn only(line: Str) -> Readings { [line] }
+
 pub fn expect_report(report: Str, contest: Contest, batch: Batch, roster: Roster?, min_gain: Int?) {
   printed = report.lines().map(line => squeezed(line))
   expected = report_by_hand(contest, batch, roster, min_gain else default_gain(contest))
@@ -29,125 +31,124 @@ fn default_gain(contest: Contest) -> Int {
   }
 }
 
+// `ranked` has the batch's sheets, in the order that they're listed.
+data Scoring { contest: Contest, batch: Batch, ranked: List<Sheet>, roster: Roster?, min_gain: Int }
+
 fn report_by_hand(
   contest: Contest,
   batch: Batch,
   roster: Roster?,
   min_gain: Int,
 ) -> List<Readings> {
+  ranked = batch.sheets.sorted_by(sheet => (-as_marked(sheet).score, sheet.number, sheet.line))
+  scoring = Scoring { contest, batch, ranked, roster, min_gain }
+  lines = summary(contest, batch)
+    + roster_summary(roster, batch)
+    + not_scored(batch)
+    + no_scored_sheet(roster, batch)
+    + results(scoring)
+    + wrong_answers(contest, batch)
+  lines.map(line => only(line)) + sheets_to_check(scoring)
+}
+
+// A section with no lines is left out.
+fn section(headings: List<Text>, lines: List<Text>) -> List<Text> {
+  if lines.is_empty() { [] } else { [""] + headings + lines }
+}
+
+fn summary(contest: Contest, batch: Batch) -> List<Text> {
   withdrawn = contest.questions.count(key => key.accepted == "")
   full_marks = contest.questions.sum(key => if key.accepted == "" { 0 } else { key.points })
-  var lines: List<Text> = [
+  [
     "{counted(batch.sheets.size, "sheet")} scored, {batch.rejected.size} not scored. "
-      + "{counted(contest.questions.size, "question")}, {withdrawn} withdrawn. Full marks: {full_marks}.",
+      + "{counted(contest.questions.size, "question")}, {withdrawn} withdrawn. "
+      + "Full marks: {full_marks}.",
   ]
-  if roster is some(known) { lines.push(roster_line(known, batch.sheets)) }
-  if not batch.rejected.is_empty() { lines.append(["", "NOT SCORED"]) }
-  for each in batch.rejected { lines.append(["Line {each.line}: {each.text}", each.reason]) }
-  if roster is some(known) { lines.append(missing_lines(known, batch)) }
-  if batch.sheets.is_empty() { return lines.map(line => only(line)) }
-
-  ranked = batch.sheets.sorted_by(sheet => (-as_marked(sheet).score, sheet.number, sheet.line))
-  var to_check = List<Readings>(), rests = List<Text>()
-  for sheet in ranked {
-    Marking { right, score } = as_marked(sheet)
-    var flags = List<Readings>(), who = copy sheet.pupil
-    if roster is some(known) {
-      match pupil_for(known, sheet) {
-        some(pupil) => who.add(" {pupil.name}")
-        none => flags.push(only("Wrong pupil number? It isn't on the roster."))
-      }
-    }
-
-    flags.append(repeat_flags(batch.sheets, sheet) + mixup_flags(contest, sheet, min_gain))
-    code = sheet.booklet.code
-    rests.push(
-      "{code} {score} {right} {sheet.answers.count(".")} "
-        + "{sheet.answers.count("*")} {in_master_order(sheet).join("")} "
-        + if flags.is_empty() { "" } else { "check" }
-    )
-
-    if flags.is_empty() { continue }
-    to_check.push(
-      only("Pupil {who} (line {sheet.line}, booklet {code}) has {right} right and scores {score}.")
-    )
-    to_check.append(flags)
-  }
-
-  if roster is some(known) {
-    lines.append(group_tables(contest, known, ranked, rests))
-  } else {
-    lines.append(["", "RESULTS", "Place Pupil {last_titles}"])
-    for at, sheet in ranked {
-      lines.push("{place_among(ranked, sheet)} {sheet.pupil} {rests[at]}")
-    }
-  }
-
-  lines.append(["", "POPULAR WRONG ANSWERS, in the master lettering"])
-  lines.push("Question Key Right Blank Double Wrong (pupils)")
-  for at in 0..contest.questions.size { lines.push(question_line(contest, batch.sheets, at)) }
-
-  lines.append(["", "SHEETS TO CHECK"])
-  lines.push(
-    "A mix-up is flagged if undoing it gets at least {min_gain} more right. No score was changed."
-  )
-  if to_check.is_empty() { lines.push("None.") }
-  lines.map(line => only(line)) + to_check
 }
 
-const last_titles: Str = "Booklet Score Right Blank Double In master order"
-
-fn pupil_for(roster: Roster, sheet: Sheet) -> Pupil? {
-  roster.pupils.first_where(pupil => pupil.number == sheet.number)
+fn roster_summary(roster: Roster?, batch: Batch) -> List<Text> {
+  listed = roster else return []
+  unlisted = batch.sheets.count(sheet => pupil_for(listed, sheet) is none)
+  [
+    "Roster: {listed.pupils.size} listed, {absent(listed, batch).size} with no scored sheet. "
+      + "Sheets not on it: {unlisted}.",
+  ]
 }
 
-fn absent(roster: Roster, sheets: [Sheet]) -> List<Pupil> {
-  roster.pupils.filter(pupil => sheets.all(sheet => sheet.number != pupil.number))
+fn pupil_for(roster: Roster?, sheet: Sheet) -> Pupil? {
+  (try roster).pupils.first_where(pupil => pupil.number == sheet.number)
 }
 
-fn roster_line(roster: Roster, sheets: [Sheet]) -> Text {
-  "Roster: {roster.pupils.size} listed, {absent(roster, sheets).size} with no scored sheet. "
-    + "Sheets not on it: {sheets.count(sheet => pupil_for(roster, sheet) is none)}."
+fn absent(roster: Roster, batch: Batch) -> List<Pupil> {
+  roster.pupils.filter(pupil => batch.sheets.all(sheet => sheet.number != pupil.number))
 }
 
-fn missing_lines(roster: Roster, batch: Batch) -> List<Text> {
+fn not_scored(batch: Batch) -> List<Text> {
   var lines = List<Text>()
-  for pupil in absent(roster, batch.sheets) {
-    if lines.is_empty() { lines.append(["", "NO SCORED SHEET"]) }
+  for each in batch.rejected { lines.append(["Line {each.line}: {each.text}", each.reason]) }
+  section(["NOT SCORED"], lines)
+}
+
+fn no_scored_sheet(roster: Roster?, batch: Batch) -> List<Text> {
+  listed = roster else return []
+  var lines = List<Text>()
+  for pupil in absent(listed, batch) {
     own = batch.rejected.filter(each => each.text.split(' ').first()?.to_int() == pupil.number)
     why = if own.is_empty() { "no sheet" } else { "line {own[0].line} wasn't scored" }
     lines.push("Pupil {pupil.written} {pupil.name} (group {pupil.group}): {why}.")
   }
 
-  lines
+  section(["NO SCORED SHEET"], lines)
 }
 
-// `rests` has each sheet's row, from the booklet on.
-fn group_tables(contest: Contest, roster: Roster, ranked: [Sheet], rests: [Text]) -> List<Text> {
-  var headings = List<Text>(), lines = List<Text>()
-  for pupil in roster.pupils { headings.push_unique(heading_for(pupil)) }
-  for heading in headings + [heading_for(none)] {
-    members = ranked.filter(sheet => heading_for(pupil_for(roster, sheet)) == heading)
-    if members.is_empty() { continue }
-    lines.append(["", heading, "Place Overall Pupil Name {last_titles}"])
-    for at, sheet in ranked {
-      if not members.has(sheet) { continue }
-      shared = "{place_among(ranked, sheet)} {sheet.pupil}"
-      lines.push(match pupil_for(roster, sheet) {
-        some(pupil) => "{place_among(members, sheet)} {shared} {pupil.name} {rests[at]}"
-        none => "- {shared} - {rests[at]}"
-      })
-    }
+fn results(scoring: Scoring) -> List<Text> {
+  roster = scoring.roster else return overall_table(scoring)
+  var groups = List<Text>()
+  for pupil in roster.pupils { groups.push_unique(pupil.group) }
+  groups.flat_map(group => group_table(scoring, group)) + unlisted_table(scoring)
+}
+
+fn overall_table(scoring: Scoring) -> List<Text> {
+  var rows = List<Text>()
+  for sheet in scoring.ranked {
+    rows.push("{place_among(scoring.ranked, sheet)} {sheet.pupil} {score_cells(scoring, sheet)}")
   }
 
-  lines
+  section(["RESULTS", "Place Pupil {score_titles}"], rows)
 }
 
-fn heading_for(pupil: Pupil?) -> Text {
-  if pupil is some(listed) { "RESULTS, group {listed.group}" } else { "RESULTS, not on the roster" }
+fn group_table(scoring: Scoring, group: Str) -> List<Text> {
+  members = scoring.ranked.filter(sheet => pupil_for(scoring.roster, sheet)?.group == group)
+  var rows = List<Text>()
+  for sheet in members {
+    pupil = pupil_for(scoring.roster, sheet) else panic("a group's members are on the roster")
+    places = "{place_among(members, sheet)} {place_among(scoring.ranked, sheet)}"
+    rows.push("{places} {sheet.pupil} {pupil.name} {score_cells(scoring, sheet)}")
+  }
+
+  section(["RESULTS, group {group}", "Place Overall Pupil Name {score_titles}"], rows)
 }
 
-fn only(line: Str) -> Readings { [line] }
+fn unlisted_table(scoring: Scoring) -> List<Text> {
+  var rows = List<Text>()
+  for sheet in scoring.ranked {
+    if pupil_for(scoring.roster, sheet) is not none { continue }
+    overall = place_among(scoring.ranked, sheet)
+    rows.push("- {overall} {sheet.pupil} - {score_cells(scoring, sheet)}")
+  }
+
+  section(["RESULTS, not on the roster", "Place Overall Pupil Name {score_titles}"], rows)
+}
+
+const score_titles: Str = "Booklet Score Right Blank Double In master order"
+
+fn score_cells(scoring: Scoring, sheet: Sheet) -> Text {
+  Marking { right, score } = as_marked(sheet)
+  blank = sheet.answers.count(".")
+  double = sheet.answers.count("*")
+  note = if flags(scoring, sheet).is_empty() { "" } else { "check" }
+  "{sheet.booklet.code} {score} {right} {blank} {double} {in_master_order(sheet).join("")} {note}"
+}
 
 fn in_master_order(sheet: Sheet) -> List<Text> {
   var answers = List<Text>.filled(sheet.answers.size, "")
@@ -160,6 +161,18 @@ fn in_master_order(sheet: Sheet) -> List<Text> {
   }
 
   answers
+}
+
+fn wrong_answers(contest: Contest, batch: Batch) -> List<Text> {
+  if batch.sheets.is_empty() { return [] }
+
+  section(
+    [
+      "POPULAR WRONG ANSWERS, in the master lettering",
+      "Question Key Right Blank Double Wrong (pupils)",
+    ],
+    List.filled_by(contest.questions.size, at => question_line(contest, batch.sheets, at)),
+  )
 }
 
 fn question_line(contest: Contest, sheets: [Sheet], at: Size) -> Text {
@@ -179,6 +192,40 @@ fn question_line(contest: Contest, sheets: [Sheet], at: Size) -> Text {
 
   key = accepted.char_list().map(choice => "{choice}").join(" or ")
   "{at + 1} {key} {right} {given.count(".")} {given.count("*")} {wrong.join(", ")} {note}"
+}
+
+fn sheets_to_check(scoring: Scoring) -> List<Readings> {
+  if scoring.ranked.is_empty() { return [] }
+
+  var listed = List<Readings>()
+  for sheet in scoring.ranked {
+    reasons = flags(scoring, sheet)
+    if not reasons.is_empty() {
+      listed.append([only(introduce(scoring.roster, sheet))] + reasons)
+    }
+  }
+
+  if listed.is_empty() { listed.push(only("None.")) }
+  rule = "A mix-up is flagged if undoing it gets at least {scoring.min_gain} more right."
+  [only(""), only("SHEETS TO CHECK"), only("{rule} No score was changed.")] + listed
+}
+
+fn introduce(roster: Roster?, sheet: Sheet) -> Text {
+  Marking { right, score } = as_marked(sheet)
+  name = pupil_for(roster, sheet)?.name else ""
+  "Pupil {sheet.pupil} {name} (line {sheet.line}, booklet {sheet.booklet.code}) "
+    + "has {right} right and scores {score}."
+}
+
+fn flags(scoring: Scoring, sheet: Sheet) -> List<Readings> {
+  roster_flags(scoring.roster, sheet)
+    + repeat_flags(scoring.batch.sheets, sheet)
+    + mixup_flags(scoring.contest, sheet, scoring.min_gain)
+}
+
+fn roster_flags(roster: Roster?, sheet: Sheet) -> List<Readings> {
+  if roster is none or pupil_for(roster, sheet) is not none { return [] }
+  [only("Wrong pupil number? It isn't on the roster.")]
 }
 
 fn repeat_flags(sheets: [Sheet], sheet: Sheet) -> List<Readings> {

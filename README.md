@@ -131,11 +131,19 @@ to 32. `--min-gain N` sets it. Scored sheets that share a pupil number are flagg
 paper.** In the example's contest, `101 Red B.ACACBADACB` skipped row 2 and would have scored 33. Its
 flag says "Skipped row 5?" and 36, because that gets more right.
 
-In simulated contests of 24 questions with 5 choices and 4 booklets, a pupil who gets 70% right is
-flagged for at least 95% of wrong codes, and 85% of rows skipped in the first half. With no mix-up,
-at most 1% of pupils who get half right are flagged, and at most 12% of pure guessers. A weak sheet
-or a slip near the end leaves too little to go on, and a sheet with two mix-ups is usually missed.
-A shorter contest catches fewer, and one with fewer choices or more booklets has more false flags.
+This table shows how often simulated pupils are flagged. The example's contest has 12 questions, 4
+choices and 3 booklets. The longer contests have 24 questions, 5 choices and 4 booklets.
+
+| The pupil | The mix-up | In the example's contest | In the longer contests |
+|-|-|-|-|
+| gets 70% right | a wrong code | about 58% | at least 95% |
+| gets 70% right | a row skipped in the first half | about 36% | at least 85% |
+| gets half right | none | under 1% | at most 1% |
+| only guesses | none | under 8% | at most 12% |
+
+A weak sheet or a slip near the end leaves too little to go on, and a sheet with two mix-ups is
+usually missed. A shorter contest catches fewer, and one with fewer choices or more booklets has more
+false flags.
 
 ## What's proved, and what's tested
 Proved, for any input: the program doesn't crash unless memory runs out, and once it has the files,

@@ -1,9 +1,11 @@
 # Contest answer line scorer
 
-Scores answer sheets from contest booklets that shuffle the questions and choices. It prints the
-results, each question's popular wrong answers, and the sheets that would fit far better under
-another booklet or a one-row shift. A flag is for a person to check against the paper, and never
-changes a score.
+This command scores the answer sheets of a children's math contest, whose booklets shuffle the
+questions and choices. It prints the results, each question's popular wrong answers, and the sheets
+that would fit far better under another booklet or a one-row shift. Such a sheet is flagged for a
+person to check against the paper. A flag never changes a score.
+
+Build it in this folder, and then give it a contest file and a file of sheets:
 
     stet release -o out/scorer
     out/scorer example/contest.txt example/sheets.txt
@@ -21,6 +23,8 @@ or a file that it can't use, and with 3 if the report couldn't be written. An op
 twice is a bad option, even with the same value.
 
 ## The contest file
+This file has the answer key and each booklet's shuffle. Here's a whole contest of three questions:
+
     choices 4               # A to D
 
     question 1 B 3          # B is right, for 3 points
@@ -41,6 +45,8 @@ The questions are in the master order and lettering. Each booklet has a row for 
 including the withdrawn ones.
 
 ## The sheets file
+Here are two sheets for that three-question contest:
+
     101 Red  BC.
     102 Blue *CD
 
@@ -51,13 +57,13 @@ A line that doesn't fit is listed as not scored, with the reason, and the others
 ## Sheets from a scanner
 If your scanner writes a space for a blank row, add `--space-blanks`:
 
-    out/scorer --space-blanks contest.txt sheets.txt
+    out/scorer --space-blanks example/contest.txt example/scanned_sheets.txt
 
-With five questions, these are read as `BD.AC`, `B.DAC` and `.DAAC`:
+That prints the same report as the first example. These two of its sheets are read as `AB.DBCABBCAB`
+and `.BDAB.ADBCCA`:
 
-    101 Red  BD AC
-    102 Blue B DAC
-    103 Red   DAAC
+    105 Green AB DBCABBCAB
+    106 Blue   BDAB ADBCCA
 
 Each space is one row. `.` and `-` are still blanks, but a tab isn't. A line that's scored without
 the option is read the same with it.
@@ -75,14 +81,15 @@ at the top run into the gap, so they depend on how the line ends:
    there are enough.
 3. A line with no marks is all blank if it ends in a space for each row, after a gap of any width.
 
-So the gap is never taken for rows before a mark. `"103 Red  DAAC"` has only four answers and isn't
-scored, and you'd mend it by typing `.` in the row that's blank on the paper. `"103 Red   DAAC "`
-isn't scored either: "expected 5 answers, but found 6, counting the spaces at the end".
+So the gap is never taken for rows before a mark. In the example's contest,
+`"106 Blue  BDAB ADBCCA"` has only 11 answers and isn't scored, and you'd mend it by typing `.` in the
+row that's blank on the paper. `"106 Blue   BDAB ADBCCA "` has a stray space, and isn't scored
+either. Its reason is "expected 12 answers, but found 13, counting the spaces at the end".
 
-**Some damaged lines look just like good ones, and are scored with their answers moved.** One is a
-short line after a wider gap: `"103 Red   BDAA"` is read as `.BDAA`, even if the paper has `BDAA.`.
-The command doesn't guess at those, so don't change the gaps, or let an editor add or remove spaces
-at the ends of lines.
+**Some damaged lines look just like good ones, and are scored with their answers moved,** perhaps
+with no flag. One is a short line after a wider gap: `"101 Red    BDAACBADABB"` is read as
+`.BDAACBADABB`, even if the paper has `BDAACBADABB.`. The command doesn't guess at those, so don't
+change the gaps, or let an editor add or remove spaces at the ends of lines.
 
 ## The roster
 To rank by group, and to catch lost sheets and mistyped pupil numbers, add a roster:

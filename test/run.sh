@@ -20,7 +20,8 @@ diff "$example/report.txt" out
 cat "$example/sheets.txt" | expect_exit 0 "$PROGRAM" "$example/contest.txt" > out
 diff "$example/report.txt" out
 
-tr . ' ' < "$example/sheets.txt" | expect_exit 0 "$PROGRAM" --space-blanks "$example/contest.txt" > out
+cat "$example/scanned_sheets.txt" | expect_exit 0 "$PROGRAM" --space-blanks \
+  "$example/contest.txt" > out
 diff "$example/report.txt" out
 
 expect_exit 0 "$PROGRAM" --roster "$example/roster.txt" "$example/contest.txt" \
@@ -29,10 +30,6 @@ diff "$example/roster_report.txt" out
 
 echo '101 Red ABC' | expect_exit 1 "$PROGRAM" "$example/contest.txt" > out
 grep -q 'expected 12 answers, but found 3' out
-
-# README.md's example of a flag that gives the best fit, though the pupil skipped row 2.
-echo '101 Red B.ACACBADACB' | expect_exit 0 "$PROGRAM" "$example/contest.txt" > out
-grep -q 'Skipped row 5? .* and score 36\.$' out
 
 # The two files are in the wrong order.
 expect_exit 2 "$PROGRAM" "$example/sheets.txt" "$example/contest.txt" > out

@@ -153,70 +153,31 @@ usually missed. A shorter contest catches fewer, and one with fewer choices or m
 false flags.
 
 ## What's proved, and what's tested
-Proved, for any input: the program doesn't crash unless memory runs out, and once it has the files,
-its work comes to an end. The proofs take some of Stet's library code on trust.
+It's proved that the program doesn't crash unless memory runs out, and that its work comes to an end
+once it has the files. The proofs take some of Stet's library code on trust. These rules are proved
+too, for any contest that has been read, and any lines of sheets and of a roster:
 
-Proved, for any contest that has been read, and any lines of sheets:
-- In the contest, the booklet codes differ, each booklet has every question and every choice once,
-  and each question that counts has an accepted answer among its choices. Full marks are the sum of
-  those questions' points, and a contest where that would overflow is refused.
-- Every line that isn't empty is kept once, as a sheet or as not scored. A line that fits is always
-  scored, with the pupil, booklet and marks that are written on it. Any other is refused for a
-  problem that it really has.
-- Each mark goes to its own question, where a blank stays a blank and a double mark a double mark.
-- Each score is the sum of the points for the accepted answers, as marked, in the booklet that the
-  sheet names. So no flag changes it, and a withdrawn question, a blank or a double mark earns 0.
-- The same choices earn the same score in every booklet.
-- Every sheet is ranked once, and its place is one more than the number of higher scores. The best
-  score comes first. Equal scores share a place, and are listed by pupil number.
-- Pupil numbers compare by value, however long they are, and all of a pupil's scored lines are
-  found.
-- A question's right answers, blanks and double marks are counted correctly. Each wrong answer is
-  listed once, with its true count, most popular first. An accepted answer is never listed as wrong.
-  Gathering each question's answers from the sheets is only tested.
-- A mix-up is found exactly when another booklet, or a one-row shift in the sheet's own booklet,
-  would get enough more answers right. Every such booklet is found, and so is the best such shift,
-  each with the score and right answers that it would give. Without `--min-gain`, "enough" follows
-  the formula in NOTES.md.
+- Every sheet's line is either scored as it's written, or refused for a problem that it really has.
+- Each mark goes to its own question, and a blank is never confused with a double mark. A score is
+  the sum of the points for the accepted answers in the booklet that the sheet names. So no flag
+  changes it, and the same choices earn the same in every booklet.
+- A place is one more than the number of higher scores, both overall and in a group.
+- A mix-up is found exactly when another booklet or a one-row shift gets enough more right.
+- An accepted roster has one pupil for each line that isn't empty, with no number repeated, no two
+  pupils run together and no group with a no-break space. Each pupil is either ranked in their own
+  group or found to have no scored sheet, and each scored sheet is in exactly one table.
+- `--space-blanks` only turns spaces into dots, and the rules above hold of the line with those dots.
+  It changes no line that's scored without it, and a scored line that gains spaces at its end keeps
+  its answers or isn't scored.
 
-With `--space-blanks`, the spaces that are taken for rows become dots first, and the rules above are
-proved of the line with those dots. It's also proved that:
-- Nothing else on the line changes.
-- A line that's scored without the option has the same answers and score with it.
-- If spaces are added to the end of a line that's scored, it keeps its answers or isn't scored.
+The proofs stop before the report is put together. So it's only tested that the report prints the
+right names, figures and flags beside each pupil and question, and that a roster changes no score,
+overall place or mix-up flag. Counting a question's answers is proved, but gathering them from the
+sheets is only tested. So are splitting the files into lines, reading the contest as its file gives
+it, accepting a good roster, the reason for refusing a bad one, the options, the exit codes and the
+rates under Flags. **It's only tested that `--space-blanks` takes the right spaces for rows,** so it
+isn't proved that a scanned mark ends up in the row where the pupil put it.
 
-**It isn't proved that the marks end up in the rows where the pupil put them.** That's only tested for
-the scanner's lines, and a damaged line that looks like a good one may be scored with no flag.
-
-Proved too, for any roster that has been read:
-- It has one pupil for each line that isn't empty, in order, with that line's number and group. No
-  two pupils have the same number, and no two groups differ only in the case of A to Z.
-- No pupil's line is two lines run together, each with a number, a group and a name.
-- No group has any of the three no-break spaces.
-- Every roster pupil is either in their own group's results or listed with no scored sheet, never
-  both. That list is in the roster's order. If any unscored line's first word is a missing pupil's
-  number, the list names the first such line.
-- Every scored sheet is in exactly one table: its pupil's group's, or the last if its number isn't
-  on the roster. Each table keeps the overall order.
-- A sheet's place in its group is one more than the number of higher scores in that group.
-
-The proofs in those lists start after the files are read, and stop before the report is put together.
-These are only tested:
-- That the files are split into the right lines, however they were saved and joined.
-- That the contest is the one in its file, and that a good file is accepted. Random contests are
-  written out and read back, and damaged ones are tried.
-- That a good roster is accepted, a refusal names its first bad line and the right reason, the names
-  are those in the file, and the groups are spelled and ordered as it first has them.
-- That the report prints every sheet, and has each score, count, flag and row number beside the
-  right pupil or question, including the flags for repeated pupil numbers. On random contests of up
-  to 12 questions and 13 lines, the command's whole report is compared with one that's worked out
-  separately. Scores and places are also compared for 100,000 sheets, and for 5,000 questions.
-- The same with a roster, including the names, the summary and the flags for unlisted sheets, and
-  that the roster changes no score, overall place, mix-up flag or count of answers. The code that
-  works those out isn't given the roster. Whole reports are compared on random rosters of up to 13
-  pupils, and both places for 100,000.
-- That `--space-blanks` takes the right spaces for rows. Every set of blanks in four rows is tried,
-  also on lines that lost or gained spaces at the end, as is the reason that mentions them. Whole
-  reports are compared on random sheets, and with those for dots on 100,000 sheets and on 5,000
-  questions.
-- The options, the exit codes, the layout of the tables, and the rates under Flags.
+The tests compare whole reports on small random contests with ones that are worked out separately.
+They also check the scores and places of 100,000 sheets, and of sheets with 5,000 questions. To check
+everything, run `stet prove --thorough` and then `stet test --thorough --scripts`.

@@ -20,15 +20,16 @@ pub proof fn same_answers(contest: Contest, line: Str, longer: Str, a: Str, b: S
       prove line.bytes[start..end] == longer.bytes[start..end]
       counts_add_up(longer, from, start, to)
       counts_add_up(longer, start, end, to)
+
+      // Each space that the longer line has on either side would be a row too many.
       count_of_spaces(longer.bytes[from..start])
       count_of_spaces(longer.bytes[end..to])
     } else {
-      same_code_end(line, longer)
-      prove first_mark_of(longer) == longer.size
       count_of_spaces(line.bytes[start..end])
       count_of_spaces(longer.bytes[from..to])
     }
 
+    // With marks or without, the two lines have the same rows.
     prove line.bytes[start..end] == longer.bytes[from..to]
   }
 }
